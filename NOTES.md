@@ -1,0 +1,19 @@
+# Notes
+
+## Open questions
+- **Does "by driving time saved" mean the best pair first, or the best total?** Pairs are chosen
+  best first. So no two passengers are kept apart who'd save more together than each does now, but
+  another choice may save more in total (at most twice as much).
+- **Is a pair feasible if it saves no driving?** It's counted as feasible, since its limits hold,
+  but it's never offered.
+- **Where are the cars?** The spec gives none, so a car is taken to be at a trip's first pickup
+  whenever it's wanted, and all cars have the same number of seats.
+
+## Rules that must always hold
+1. I'm picked up within my window, on an itinerary that a car can really drive.
+2. Sharing never makes my ride longer than my detour limit allows.
+3. A car never carries more people than it has seats.
+4. Our shares add up to the trip's fare, to the cent, and neither of us pays more than alone.
+5. The feasible pairs are exactly those that a plain check of each pair finds.
+6. My request is in the plan exactly once.
+7. If two of us weren't paired, the reason that we're given is true.
