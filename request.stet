@@ -1,0 +1,91 @@
+// What a dispatcher passes in: ride requests, and the service that they're made to.
+//
+// The ranges are there so that every time that the pair search works out fits a 32-bit lane.
+
+// A position along one axis of the grid, in blocks.
+pub type Coordinate = Int where -30_000 <= it <= 30_000
+
+// Seconds since a moment of the dispatcher's choosing. Unix time fits until 2096.
+pub type Time = Int where 0 <= it <= 4_000_000_000
+
+// Seconds. The largest is over three years, and can stand for no limit.
+pub type Detour = Int where 0 <= it <= 100_000_000
+
+pub type Seats = Int where 1 <= it <= 1_000_000_000
+pub type Pace = Int where 1 <= it <= 600
+pub type Price = Int where 0 <= it <= 1_000_000_000
+
+pub data Point { x: Coordinate, y: Coordinate }
+
+pub data Request {
+  pickup: Point,
+  dropoff: Point,
+  seats: Seats = 1,
+
+  // The pickup window, which includes both of its ends.
+  earliest: Time,
+  latest: Time,
+
+  // How much longer than the direct drive the passenger is willing to spend in the car.
+  max_detour: Detour,
+} where earliest <= latest
+
+// The cars and the tariff. A trip costs the base fare, and a price for each block that's driven.
+pub data Service {
+  seats: Seats,
+  seconds_per_block: Pace,
+  base_cents: Price,
+  cents_per_block: Price,
+}
+
+// The part of a request that's out of range.
+pub type InvalidRequest = pickup | dropoff | seats | window | max_detour
+
+InvalidRequest is Shown {
+  fn text(self) -> Text {
+    match self {
+      :pickup => "the pickup is off the grid"
+      :dropoff => "the drop-off is off the grid"
+      :seats => "the number of seats is out of range"
+      :window => "the pickup window is out of range, or ends before it starts"
+      :max_detour => "the detour limit is out of range"
+    }
+  }
+}
+
+// Makes a request from numbers that nothing has checked yet.
+pub fn Request.new(
+  pickup: (Int, Int),
+  dropoff: (Int, Int),
+  window: (Int, Int),
+  max_detour: Int,
+  seats: Int = 1,
+) -> Request fails InvalidRequest {
+  earliest = Time.of(window.0) else fail :window
+  latest = Time.of(window.1) else fail :window
+  if latest < earliest { fail :window }
+
+  Request {
+    pickup: point_of(pickup) else fail :pickup,
+    dropoff: point_of(dropoff) else fail :dropoff,
+    seats: Seats.of(seats) else fail :seats,
+    earliest,
+    latest,
+    max_detour: Detour.of(max_detour) else fail :max_detour,
+  }
+}
+
+fn point_of(position: (Int, Int)) -> Point? {
+  Point { x: try Coordinate.of(position.0), y: try Coordinate.of(position.1) }
+}
+
+pub fn Point.blocks_to(self, other: Point) -> Int { (@x - other.x).abs() + (@y - other.y).abs() }
+
+pub fn Service.travel_time(self, from: Point, to: Point) -> Int {
+  from.blocks_to(to) * @seconds_per_block
+}
+
+// The seconds that a request's ride takes with no other stops.
+pub fn Service.direct_time(self, request: Request) -> Int {
+  @travel_time(request.pickup, request.dropoff)
+}
