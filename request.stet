@@ -2,6 +2,8 @@
 //
 // The ranges are there so that every time that the pair search works out fits a 32-bit lane.
 
+import ./promises
+
 // A position along one axis of the grid, in blocks.
 pub type Coordinate = Int where -30_000 <= it <= 30_000
 
@@ -82,6 +84,8 @@ fn point_of(position: (Int, Int)) -> Point? {
 pub fn Point.blocks_to(self, other: Point) -> Int { (@x - other.x).abs() + (@y - other.y).abs() }
 
 pub fn Service.travel_time(self, from: Point, to: Point) -> Int {
+  claim result == promises.drive_time(self, from, to)
+
   from.blocks_to(to) * @seconds_per_block
 }
 
