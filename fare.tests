@@ -1,0 +1,22 @@
+test divide {
+  900, 800, 400   => (600, 300)
+  1000, 500, 1000 => (333, 667)
+  1000, 1000, 500 => (667, 333)
+  701, 400, 400   => (351, 350)
+  1200, 800, 400  => (800, 400)
+  5, 0, 9         => (0, 5)
+  0, 0, 0         => (0, 0)
+}
+
+test "the dearest trip on the grid is divided without overflow" {
+  service = Service {
+    seats: 4,
+    seconds_per_block: 1,
+    base_cents: 1_000_000_000,
+    cents_per_block: 1_000_000_000,
+  }
+
+  fare = solo(service, Request.new((-30_000, -30_000), (30_000, 30_000), (0, 0), 0))
+  expect fare == 120_001_000_000_000
+  expect divide(fare, fare, fare) == (60_000_500_000_000, 60_000_500_000_000)
+}
