@@ -1,0 +1,71 @@
+// Decides whether one pair of requests can share a car, and by which route.
+
+import ./promises
+import ./request { Request, Service }
+import ./route { Breach, Order, Ride, Route }
+
+// Why two requests can't be offered a shared trip.
+pub type Refusal =
+  // The number of seats that the two need together, which is more than a car has.
+  | too_many_seats(Int)
+  // Every order breaks a limit. This has a breach for each of the four.
+  | breaks_limits(List<Breach>)
+  // The pair is feasible, but its best route takes this many seconds more driving than two solo
+  // rides do. That may be 0.
+  | saves_nothing(Int)
+
+Refusal is Shown {
+  fn text(self) -> Text {
+    match self {
+      :too_many_seats(needed) => "together they need {needed} seats, which is more than a car has"
+      :breaks_limits(breaches) => breaches.map(describe).join("; ")
+      :saves_nothing(0) => "sharing saves no driving"
+      :saves_nothing(extra) => "sharing adds {extra} s of driving"
+    }
+  }
+}
+
+fn describe(breach: Breach) -> Text {
+  problem = match breach.limit {
+    :pickup_window => "is picked up {breach.excess} s late"
+    :detour => "rides {breach.excess} s too long"
+  }
+
+  "in {breach.order.name.upper_ascii()}, {breach.rider.name.upper_ascii()} {problem}"
+}
+
+// Returns the shortest route that keeps every limit. Of routes that tie, it's the first in Order.
+pub fn best_route(service: Service, a: Request, b: Request) -> Route fails Refusal {
+  claim if succeeds {
+    a.seats + b.seats <= service.seats
+      and promises.keeps_limits(service, a, b, result.order, result.a, result.b)
+      and result.blocks == promises.route_blocks(a, b, result.order)
+  }
+
+  // If there's any way to keep the limits, a route is found that's at least as short.
+  claim every order: Order, ride_a: Ride, ride_b: Ride {
+    if a.seats + b.seats <= service.seats
+        and promises.keeps_limits(service, a, b, order, ride_a, ride_b) {
+      succeeds and result.blocks <= promises.route_blocks(a, b, order)
+    }
+  }
+
+  if a.seats + b.seats > service.seats { fail :too_many_seats(a.seats + b.seats) }
+
+  var best: Route? = none, breaches = List<Breach>()
+  for order in Order.all {
+    match route.attempt(service, a, b, order) {
+      :kept(found) => if not (best is some(so_far) and so_far.blocks <= found.blocks) {
+        best = found
+      }
+      :broken(breach) => breaches.push(breach)
+    }
+  }
+
+  best else fail :breaks_limits(breaches)
+}
+
+// The driving time that a route saves over two solo rides. It's negative if the route adds some.
+pub fn seconds_saved(service: Service, a: Request, b: Request, shared: Route) -> Int {
+  service.direct_time(a) + service.direct_time(b) - shared.blocks * service.seconds_per_block
+}

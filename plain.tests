@@ -1,0 +1,50 @@
+// A slow and obvious version of the package, for tests to compare it with. It takes the package's
+// types, but calls none of its functions.
+
+import ./request { Point, Request, Service }
+
+pub fn seconds(service: Service, from: Point, to: Point) -> Int {
+  ((from.x - to.x).abs() + (from.y - to.y).abs()) * service.seconds_per_block
+}
+
+// Drives through four stops, such as "abba", with the first at `start`. Returns the driving time,
+// or none if a limit is broken on the way.
+pub fn drive(service: Service, riders: [Request; 2], stops: Str, start: Int) -> Int? {
+  var place = riders[Int(stops[0] - 'a')].pickup, now = start, driven = 0, seated = 0
+  var boarded: [Int?; 2] = [none, none]
+  for letter in stops.bytes {
+    who = Int(letter - 'a')
+    rider = riders[who]
+    next = if boarded[who] is none { rider.pickup } else { rider.dropoff }
+    leg = seconds(service, place, next)
+    (place, now, driven) = (next, now + leg, driven + leg)
+
+    if boarded[who] is some(since) {
+      detour = now - since - seconds(service, rider.pickup, rider.dropoff)
+      if detour > rider.max_detour { return none }
+      seated -= rider.seats
+    } else {
+      now = max(now, rider.earliest)
+      seated += rider.seats
+      if now > rider.latest or seated > service.seats { return none }
+      boarded[who] = now
+    }
+  }
+
+  driven
+}
+
+// The most driving time that a pair can save within its limits, or none if it isn't feasible.
+pub fn saving(service: Service, a: Request, b: Request) -> Int? {
+  alone = seconds(service, a.pickup, a.dropoff) + seconds(service, b.pickup, b.dropoff)
+  var best: Int? = none
+  for stops in ["abab", "abba", "baab", "baba"] {
+    // Starting as late as both windows allow leaves the least waiting.
+    (first, second) = if stops[0] == 'a' { (a, b) } else { (b, a) }
+    start = min(first.latest, second.latest - seconds(service, first.pickup, second.pickup))
+    driven = drive(service, [a, b], stops, start) else continue
+    best = max(best else (alone - driven), alone - driven)
+  }
+
+  best
+}

@@ -1,0 +1,62 @@
+// Made-up batches of requests for the tests.
+
+import random
+import ./request { Point, Request, Service }
+
+pub const town = Service { seats: 4, seconds_per_block: 10, base_cents: 200, cents_per_block: 50 }
+
+// A request along one street, with limits that are too loose to matter.
+pub fn along(from: Int, to: Int) -> Request {
+  Request {
+    pickup: Point { x: from, y: 0 },
+    dropoff: Point { x: to, y: 0 },
+    earliest: 0,
+    latest: 9999,
+    max_detour: 9999,
+  }
+}
+
+// In a tiny world, ties and limits that are only just kept are common. An extreme one has only
+// numbers at the ends of their ranges, where a 32-bit lane would overflow if it could.
+pub type World = tiny | city | extreme
+
+pub fn batch(world: World, size: Size, seed: u32) -> (Service, List<Request>) {
+  var rng = random.new(seed)
+  service = Service {
+    seats: draw(edit rng, world, 2, 5, 5, 1_000_000_000),
+    seconds_per_block: draw(edit rng, world, 1, 2, 40, 600),
+    base_cents: draw(edit rng, world, 0, 3, 500, 1_000_000_000),
+    cents_per_block: draw(edit rng, world, 0, 3, 99, 1_000_000_000),
+  }
+
+  (service, List.filled_by(size, _ => any_request(edit rng, world)))
+}
+
+fn any_request(edit rng: random.Rng, world: World) -> Request {
+  earliest = draw(edit rng, world, 0, 12, 3000, 4_000_000_000)
+  Request {
+    pickup: any_point(edit rng, world),
+    dropoff: any_point(edit rng, world),
+    seats: if rng.chance(0.7) { 1 } else { draw(edit rng, world, 1, 4, 4, 1_000_000_000) },
+    earliest,
+    latest: min(earliest + draw(edit rng, world, 0, 8, 900, 4_000_000_000), 4_000_000_000),
+    max_detour: draw(edit rng, world, 0, 6, 600, 100_000_000),
+  }
+}
+
+fn any_point(edit rng: random.Rng, world: World) -> Point {
+  low = if world is :extreme { -30_000 } else { -1 }
+  Point {
+    x: draw(edit rng, world, low, 2, 25, 30_000),
+    y: draw(edit rng, world, low, 2, 25, 30_000),
+  }
+}
+
+// A number from `low` up to the world's own highest.
+fn draw(edit rng: random.Rng, world: World, low: Int, tiny: Int, city: Int, extreme: Int) -> Int {
+  match world {
+    :tiny => low + rng.below(tiny - low + 1)
+    :city => low + rng.below(city - low + 1)
+    :extreme => if rng.chance(0.5) { low + rng.below(2) } else { extreme - rng.below(2) }
+  }
+}
