@@ -1,0 +1,88 @@
+// Turns a route into what passengers are offered: an itinerary and a fare.
+
+import ./fare { Cents }
+import ./pair { Refusal }
+import ./promises
+import ./request { Point, Request, Service }
+import ./route { Order, Ride }
+
+pub type Action = pickup | dropoff
+
+// A request is known by its position in the batch.
+pub data Stop { request: Size, action: Action, place: Point, time: Int }
+
+// What one passenger pays, and what they'd have paid alone.
+pub data Share { request: Size, cents: Cents, solo_cents: Cents }
+
+pub data Trip {
+  // In the order that they're driven.
+  stops: [Stop; 4],
+  fare_cents: Cents,
+  a: Share,
+  b: Share,
+  seconds_saved: Int,
+}
+
+pub data SoloTrip { stops: [Stop; 2], fare_cents: Cents }
+
+// Returns the trip that two of a batch's requests would be offered together.
+pub fn shared(service: Service, requests: [Request], a: Size, b: Size) -> Trip fails Refusal {
+  require a < requests.size, b < requests.size, a != b
+  claim if succeeds { result.a.request == a and result.b.request == b }
+  claim if succeeds { promises.is_rideable(service, requests, result) }
+  claim if succeeds { promises.is_fairly_priced(service, requests, result) }
+
+  // A pair is never refused if some way of driving it keeps the limits and saves driving.
+  claim every order: Order, ride_a: Ride, ride_b: Ride {
+    if requests[a].seats + requests[b].seats <= service.seats
+        and promises.keeps_limits(service, requests[a], requests[b], order, ride_a, ride_b)
+        and promises.saves_driving(requests[a], requests[b], order) {
+      succeeds
+    }
+  }
+
+  (request_a, request_b) = (requests[a], requests[b])
+  best = pair.best_route(service, request_a, request_b)
+  seconds_saved = pair.seconds_saved(service, request_a, request_b, best)
+  if seconds_saved <= 0 { fail :saves_nothing(-seconds_saved) }
+
+  [a_in, a_out] = stops_of(a, request_a, best.a)
+  [b_in, b_out] = stops_of(b, request_b, best.b)
+  stops = match best.order {
+    :abab => [a_in, b_in, a_out, b_out]
+    :abba => [a_in, b_in, b_out, a_out]
+    :baab => [b_in, a_in, a_out, b_out]
+    :baba => [b_in, a_in, b_out, a_out]
+  }
+
+  // The route is shorter than the two solo rides, so it never costs more than they do.
+  fare_cents = fare.metered(service, best.blocks)
+  (solo_a, solo_b) = (fare.solo(service, request_a), fare.solo(service, request_b))
+  (cents_a, cents_b) = fare.divide(fare_cents, solo_a, solo_b)
+  Trip {
+    stops,
+    fare_cents,
+    a: Share { request: a, cents: cents_a, solo_cents: solo_a },
+    b: Share { request: b, cents: cents_b, solo_cents: solo_b },
+    seconds_saved,
+  }
+}
+
+// Returns a direct ride from the start of the window, or none if the party doesn't fit in a car.
+pub fn solo(service: Service, requests: [Request], index: Size) -> SoloTrip? {
+  require index < requests.size
+  claim (result is none) == (requests[index].seats > service.seats)
+  claim if result is some(trip) { promises.is_direct_ride(service, requests, trip) }
+
+  alone = requests[index]
+  if alone.seats > service.seats { return none }
+  ride = Ride { pickup_at: alone.earliest, dropoff_at: alone.earliest + service.direct_time(alone) }
+  SoloTrip { stops: stops_of(index, alone, ride), fare_cents: fare.solo(service, alone) }
+}
+
+fn stops_of(index: Size, asked: Request, ride: Ride) -> [Stop; 2] {
+  [
+    Stop { request: index, action: :pickup, place: asked.pickup, time: ride.pickup_at },
+    Stop { request: index, action: :dropoff, place: asked.dropoff, time: ride.dropoff_at },
+  ]
+}
