@@ -1,6 +1,7 @@
 // A slow and obvious version of the package, for tests to compare it with. It takes the package's
 // types, but calls none of its functions.
 
+import ./pool { Pair }
 import ./request { Point, Request, Service }
 
 pub fn seconds(service: Service, from: Point, to: Point) -> Int {
@@ -47,4 +48,16 @@ pub fn saving(service: Service, a: Request, b: Request) -> Int? {
   }
 
   best
+}
+
+pub fn feasible_pairs(service: Service, requests: [Request]) -> List<Pair> {
+  var pairs = List<Pair>()
+  for a in 0..requests.size {
+    for b in a + 1..requests.size {
+      seconds_saved = saving(service, requests[a], requests[b]) else continue
+      pairs.push(Pair { a, b, seconds_saved })
+    }
+  }
+
+  pairs
 }

@@ -1,0 +1,23 @@
+import ./plain
+import ./samples { World, along, town }
+
+test "the feasible pairs are those of the plain check" (world: World, size: u8, seed: u32) {
+  (service, requests) = samples.batch(world, size % 50, seed)
+  expect Pool.new(service, requests).feasible_pairs() == plain.feasible_pairs(service, requests)
+}
+
+test "each world has pairs of both kinds, and the search tells them apart" {
+  (service, requests) = samples.batch(each(World.all), 70, u32(each(0..4)))
+  found = Pool.new(service, requests).feasible_pairs()
+  expect found == plain.feasible_pairs(service, requests)
+  expect 0 < found.size < 70 * 69 / 2
+}
+
+test "no pair is lost or made up at the edge of a block" {
+  size = each(0, 1, 2, 15, 16, 17, 32, 33)
+
+  // These would all pair with the zeros of an empty lane, if it weren't ruled out.
+  requests = List.filled(size, along(0, 5))
+  expect Pool.new(Service { ..town, seats: 1_000_000_000 }, requests).feasible_pairs().size
+    == size * (size - 1) / 2
+}
