@@ -61,3 +61,16 @@ pub fn feasible_pairs(service: Service, requests: [Request]) -> List<Pair> {
 
   pairs
 }
+
+// Sorts the pairs that save something, and takes each one whose requests are both still free.
+pub fn partners(service: Service, requests: [Request]) -> List<Size?> {
+  var partner_of = List<Size?>.filled(requests.size, none)
+  for pair in feasible_pairs(service, requests).sorted_by(p => (-p.seconds_saved, p.a, p.b)) {
+    if pair.seconds_saved > 0 and partner_of[pair.a] is none and partner_of[pair.b] is none {
+      partner_of[pair.a] = pair.b
+      partner_of[pair.b] = pair.a
+    }
+  }
+
+  partner_of
+}

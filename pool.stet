@@ -19,6 +19,7 @@ pub data Pair { a: Size, b: Size, seconds_saved: Int }
 
 // A request as the search sees it. The longest ride is the direct one plus the detour limit.
 data Lane {
+  index: u32,
   pickup_x: i32,
   pickup_y: i32,
   dropoff_x: i32,
@@ -32,6 +33,7 @@ data Lane {
 
 // Sixteen Lanes, with a vector for each field.
 data Block {
+  index: [u32; lanes] = [0; lanes],
   pickup_x: [i32; lanes] = [0; lanes],
   pickup_y: [i32; lanes] = [0; lanes],
   dropoff_x: [i32; lanes] = [0; lanes],
@@ -43,10 +45,11 @@ data Block {
   seats: [i32; lanes] = [vacant; lanes],
 }
 
-fn Lane.new(service: Service, request: Request) -> Lane {
+fn Lane.new(service: Service, index: Size, request: Request) -> Lane {
   pace = service.seconds_per_block
   direct = service.direct_time(request)
   Lane {
+    index: u32(index),
     pickup_x: i32(request.pickup.x * pace),
     pickup_y: i32(request.pickup.y * pace),
     dropoff_x: i32(request.dropoff.x * pace),
@@ -61,6 +64,7 @@ fn Lane.new(service: Service, request: Request) -> Lane {
 
 inline fn Block.get(self, k: masks.Lane16) -> Lane {
   Lane {
+    index: @index[k],
     pickup_x: @pickup_x[k],
     pickup_y: @pickup_y[k],
     dropoff_x: @dropoff_x[k],
@@ -74,6 +78,7 @@ inline fn Block.get(self, k: masks.Lane16) -> Lane {
 }
 
 fn Block.set(edit self, k: masks.Lane16, lane: Lane) {
+  @index[k] = lane.index
   @pickup_x[k] = lane.pickup_x
   @pickup_y[k] = lane.pickup_y
   @dropoff_x[k] = lane.dropoff_x
@@ -132,28 +137,91 @@ inline fn middle_leg(first: Lane, second: Lane, pickups: u32, dropoffs: u32) -> 
   if is_on_time { shorter } else { no_leg }
 }
 
-// A batch of requests, laid out for the search.
-pub type Pool { blocks: List<Block>, size: Size, car_seats: i32 }
+// The requests of a batch that are still looking for a partner.
+pub type Pool {
+  // The first `size` lanes are in use, and the rest are vacant.
+  blocks: List<Block>,
+  size: Size,
+
+  // The lane of each request, or none once it has been removed.
+  slots: List<Size?>,
+  car_seats: i32,
+}
 
 pub fn Pool.new(service: Service, requests: [Request]) -> Pool {
   var blocks = List.filled(requests.size.ceil_div(lanes), Block {})
   for index, request in requests {
-    blocks[index / lanes].set(index % lanes, Lane.new(service, request))
+    blocks[index / lanes].set(index % lanes, Lane.new(service, index, request))
   }
 
-  Pool { blocks, size: requests.size, car_seats: i32(service.seats) }
+  slots = List<Size?>.filled_by(requests.size, index => index)
+  Pool { blocks, size: requests.size, slots, car_seats: i32(service.seats) }
+}
+
+pub fn Pool.has(self, index: Size) -> Bool { @slots[index] is not none }
+
+fn Pool.slot_of(self, index: Size) -> Size {
+  @slots[index] else panic("the request has left the pool")
+}
+
+inline fn Pool.lane_at(self, slot: Size) -> Lane { @blocks[slot / lanes].get(slot % lanes) }
+
+// Moves the last request into the gap, so that later searches have fewer blocks to read.
+pub fn Pool.remove(edit self, index: Size) {
+  gap = @slot_of(index)
+  @size -= 1
+  last = @lane_at(@size)
+  @blocks[gap / lanes].set(gap % lanes, last)
+  @blocks[@size / lanes].seats[@size % lanes] = vacant
+  @blocks.truncate(@size.ceil_div(lanes))
+  @slots[last.index] = gap
+  @slots[index] = none
+}
+
+// Returns the request that saves the most driving with this one, if any saves some. Of those that
+// tie, it's the earliest in the batch.
+pub simd fn Pool.best_partner(self, index: Size) -> Size? {
+  one = @lane_at(@slot_of(index))
+  car_seats = @car_seats
+
+  // Each lane keeps the best that it has seen. No index is below 0, so a saving of 0 never wins.
+  var best_saved = [i32(0); lanes], best_index = [u32(0); lanes]
+  for block in @blocks {
+    for k in 0..lanes {
+      other = block.get(k)
+      saved = saving(one, other, car_seats)
+      is_better =
+        (other.index != one.index) & beats(saved, other.index, best_saved[k], best_index[k])
+
+      best_saved[k] = if is_better { saved } else { best_saved[k] }
+      best_index[k] = if is_better { other.index } else { best_index[k] }
+    }
+  }
+
+  var most_saved: i32 = 0, partner: u32 = 0
+  for k in 0..lanes {
+    if beats(best_saved[k], best_index[k], most_saved, partner) {
+      (most_saved, partner) = (best_saved[k], best_index[k])
+    }
+  }
+
+  if most_saved > 0 { Int(partner) } else { none }
+}
+
+inline fn beats(saved: i32, index: u32, rival_saved: i32, rival_index: u32) -> Bool {
+  (saved > rival_saved) | ((saved == rival_saved) & (index < rival_index))
 }
 
 // Returns each feasible pair once, with a < b, in order of a and then b.
-pub simd fn Pool.feasible_pairs(self) -> List<Pair> {
+pub simd fn feasible_pairs(service: Service, requests: [Request]) -> List<Pair> {
+  pool = Pool.new(service, requests)
   var pairs = List<Pair>()
-  car_seats = @car_seats
-  for a in 0..@size {
-    one = @blocks[a / lanes].get(a % lanes)
-    for at in a / lanes..@blocks.size {
-      block = @blocks[at]
+  for a in 0..pool.size {
+    one = pool.lane_at(a)
+    for at in a / lanes..pool.blocks.size {
+      block = pool.blocks[at]
       var saved = [infeasible; lanes]
-      for k in 0..lanes { saved[k] = saving(one, block.get(k), car_seats) }
+      for k in 0..lanes { saved[k] = saving(one, block.get(k), pool.car_seats) }
 
       var found = u64(masks.bitmask_x16(k => saved[k] != infeasible))
       while found != 0 {

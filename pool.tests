@@ -3,12 +3,12 @@ import ./samples { World, along, town }
 
 test "the feasible pairs are those of the plain check" (world: World, size: u8, seed: u32) {
   (service, requests) = samples.batch(world, size % 50, seed)
-  expect Pool.new(service, requests).feasible_pairs() == plain.feasible_pairs(service, requests)
+  expect feasible_pairs(service, requests) == plain.feasible_pairs(service, requests)
 }
 
 test "each world has pairs of both kinds, and the search tells them apart" {
   (service, requests) = samples.batch(each(World.all), 70, u32(each(0..4)))
-  found = Pool.new(service, requests).feasible_pairs()
+  found = feasible_pairs(service, requests)
   expect found == plain.feasible_pairs(service, requests)
   expect 0 < found.size < 70 * 69 / 2
 }
@@ -18,6 +18,6 @@ test "no pair is lost or made up at the edge of a block" {
 
   // These would all pair with the zeros of an empty lane, if it weren't ruled out.
   requests = List.filled(size, along(0, 5))
-  expect Pool.new(Service { ..town, seats: 1_000_000_000 }, requests).feasible_pairs().size
+  expect feasible_pairs(Service { ..town, seats: 1_000_000_000 }, requests).size
     == size * (size - 1) / 2
 }

@@ -1,0 +1,29 @@
+import ./plain
+import ./samples { World, along, town }
+
+test "the pairs are those that sorting by saving gives" (world: World, size: u8, seed: u32) {
+  (service, requests) = samples.batch(world, size % 70, seed)
+  expect partners(service, requests) == plain.partners(service, requests)
+}
+
+test "they're also the same in a batch of many blocks" {
+  (service, requests) = samples.batch(each(World.all), 150, 7)
+  chosen = partners(service, requests)
+  expect chosen == plain.partners(service, requests)
+  expect chosen.any(partner => partner is not none)
+}
+
+test "the best pair is taken first, even if two lesser ones would save more" {
+  requests = [along(0, 4), along(0, 10), along(4, 14), along(10, 14)]
+  expect partners(town, requests) == [none, 2, 1, none]
+}
+
+test "ties go to the earliest requests" {
+  expect partners(town, List.filled(5, along(0, 9))) == [1, 0, 3, 2, none]
+}
+
+test "a chain can run through the whole batch" {
+  // Each request overlaps the next by a block more than it does the one before.
+  requests = List.filled_by(40, i => along(100 * i, 100 * (i + 1) + i + 1))
+  expect partners(town, requests) == List<Size?>.filled_by(40, i => i ^ 1)
+}
