@@ -45,6 +45,32 @@ pub type Plan {
 
   // The requests for more seats than a car has.
   pub readonly too_large: List<Size>,
+
+  // These are kept to explain the plan. `trip_of` has each request's position in `shared`.
+  service: Service,
+  requests: List<Request>,
+  trip_of: List<Size?>,
+}
+
+// What became of a pair of requests.
+pub type Verdict =
+  | paired
+  | refused(Refusal)
+  // They could have shared, but one of them has a trip that saves at least as much.
+  | outranked(Outranked)
+
+pub data Outranked { would_save: Int, rival: Pair }
+
+Verdict is Shown {
+  fn text(self) -> Text {
+    match self {
+      :paired => "they share a trip"
+      :refused(refusal) => "{refusal}"
+      :outranked(Outranked { would_save, rival }) => {
+        "they would save {would_save} s, but {rival.a} and {rival.b} save {rival.seconds_saved} s"
+      }
+    }
+  }
 }
 
 // Pairs up a batch of requests, the greatest saving first, and sends the rest alone.
@@ -54,10 +80,14 @@ pub fn plan(service: Service, requests: [Request]) -> Plan {
   claim every offer in result.solo { promises.is_direct_ride(service, requests, offer) }
 
   var shared = List<Trip>(), solo = List<SoloTrip>(), too_large = List<Size>()
+  var trip_of = List<Size?>.filled(requests.size, none)
   for index, partner in choose.partners(service, requests) {
     if partner is some(other) {
       if other == index { panic("the search paired a request with itself") }
       if other < index { continue }  // Its trip was made at the earlier request.
+
+      trip_of[index] = shared.size
+      trip_of[other] = shared.size
 
       // The search only says who goes together. The trip comes from the proved code.
       shared.push(trip.shared(service, requests, index, other) catch _ {
@@ -70,7 +100,30 @@ pub fn plan(service: Service, requests: [Request]) -> Plan {
     }
   }
 
-  Plan { shared, solo, too_large }
+  Plan { shared, solo, too_large, service, requests, trip_of }
+}
+
+// Returns the shared trip that a request of the batch is on, or none if it has no partner.
+pub fn Plan.trip_for(self, index: Size) -> read Trip? { @shared[try @trip_of[index]] }
+
+// Says why two different requests of the batch don't share a trip, unless they do. In a refusal,
+// rider A is `a` and rider B is `b`.
+pub fn Plan.explain(self, a: Size, b: Size) -> Verdict {
+  require a != b
+
+  possible = trip.shared(@service, @requests, a, b) catch refusal { return :refused(refusal) }
+  if @trip_of[a] is not none and @trip_of[a] == @trip_of[b] { return :paired }
+
+  rival = [a, b].filter_map(index => @pair_for(index)).max_by(taken => taken.seconds_saved) else {
+    panic("the search left two requests alone that could share")
+  }
+
+  :outranked(Outranked { would_save: possible.seconds_saved, rival })
+}
+
+fn Plan.pair_for(self, index: Size) -> Pair? {
+  offer = try @trip_for(index)
+  Pair { a: offer.a.request, b: offer.b.request, seconds_saved: offer.seconds_saved }
 }
 
 // Returns every pair whose limits hold on some route, whether or not it saves driving. Each is

@@ -38,3 +38,60 @@ test "a plan has the plain version's pairs and savings" (world: World, size: u8,
 
   expect offered == feasible.filter(found => partners[found.a] == found.b)
 }
+
+test "each kind of verdict has its words" {
+  made = plan(town, [
+    along(0, 10),
+    along(2, 8),
+    along(7, 12),
+    Request { ..along(0, 10), seats: 4 },
+    along(10, 20),
+    along(-5, -9),
+  ])
+
+  expect "{made.explain(1, 0)}" == "they share a trip"
+  expect "{made.explain(2, 0)}" == "they would save 30 s, but 0 and 1 save 60 s"
+  expect "{made.explain(0, 3)}" == "together they need 5 seats, which is more than a car has"
+  expect "{made.explain(0, 4)}" == "sharing saves no driving"
+  expect "{made.explain(0, 5)}" == "sharing adds 140 s of driving"
+}
+
+test "a request's trip can be looked up" (world: World, size: u8, seed: u32) {
+  (service, requests) = samples.batch(world, size % 40, seed)
+  made = plan(service, requests)
+  for index in 0..requests.size {
+    expect made.trip_for(index)
+      == made.shared.first_where(offer => offer.a.request == index or offer.b.request == index)
+  }
+}
+
+test "every pair's verdict is true" (world: World, size: u8, seed: u32) {
+  (service, requests) = samples.batch(world, size % 24, seed)
+  made = plan(service, requests)
+  offered = made.shared.map(riders)
+  for a in 0..requests.size {
+    for b in 0..requests.size {
+      if a == b { continue }
+      saving = plain.saving(service, requests[a], requests[b])
+      seats = requests[a].seats + requests[b].seats
+      verdict = made.explain(a, b)
+      expect (verdict is :paired) == offered.has((min(a, b), max(a, b)))
+
+      match verdict {
+        :paired => {}
+        :refused(:too_many_seats(needed)) => expect needed == seats and seats > service.seats
+        :refused(:saves_nothing(extra)) => expect saving == -extra and extra >= 0
+        :refused(:breaks_limits(breaches)) => {
+          expect saving is none and seats <= service.seats
+          expect breaches.map(breach => breach.order.name) == ["abab", "abba", "baab", "baba"]
+        }
+        :outranked(Outranked { would_save, rival }) => {
+          expect saving == would_save and 0 < would_save <= rival.seconds_saved
+          expect offered.has((rival.a, rival.b))
+            and [rival.a, rival.b].any(one => one == a or one == b)
+          expect plain.saving(service, requests[rival.a], requests[rival.b]) == rival.seconds_saved
+        }
+      }
+    }
+  }
+}
