@@ -1,0 +1,92 @@
+// Tests run vector code a lane at a time. This program runs the built search, on batches too large
+// for a test, and compares it with `explain`, which checks one pair without vectors.
+
+import pairing { Pair, Plan, Request, Service }
+import random
+
+type Wrong { what: Text }
+
+Wrong is Shown {
+  fn text(self) -> Text { @what }
+}
+
+// How far each number can be from the low end of its range.
+data Spread { blocks: Int, seconds: Int, window: Int, detour: Int }
+
+// Half of all numbers are at an end of their range, which makes for ties and the largest sums.
+fn up_to(edit rng: random.Rng, most: Int) -> Int {
+  if rng.chance(0.5) { most * rng.below(2) } else { rng.below(most + 1) }
+}
+
+fn batch(size: Size, spread: Spread) -> List<Request> {
+  var rng = random.new(size), requests = List<Request>()
+  for _ in 0..size {
+    at = List.filled_by(4, _ => up_to(edit rng, spread.blocks) - 30_000)
+    opens = up_to(edit rng, spread.seconds)
+    closes = min(opens + up_to(edit rng, spread.window), 4_000_000_000)
+    detour = up_to(edit rng, spread.detour)
+    seats = 1 + rng.below(3)
+    requests.push(Request.new((at[0], at[1]), (at[2], at[3]), (opens, closes), detour, seats))
+  }
+
+  requests
+}
+
+// Returns what a pair saves, or none if it isn't feasible. It fails if the plan passed it over for
+// less.
+fn checked_saving(plan: Plan, a: Size, b: Size) -> Int? {
+  match plan.explain(a, b) {
+    :paired => plan.trip_for(a)?.seconds_saved
+    :refused(:saves_nothing(extra)) => -extra
+    :refused(_) => none
+    :outranked(lost) if lost.would_save <= lost.rival.seconds_saved => lost.would_save
+    :outranked(_) => fail Wrong { what: "{a} and {b} were passed over for a smaller saving" }
+  }
+}
+
+fn check_all_pairs(service: Service, requests: [Request]) {
+  plan = pairing.plan(service, requests)
+  var expected = List<Pair>()
+  for a in 0..requests.size {
+    for b in a + 1..requests.size {
+      seconds_saved = checked_saving(plan, a, b) else continue
+      expected.push(Pair { a, b, seconds_saved })
+    }
+  }
+
+  if expected.is_empty() or pairing.feasible_pairs(service, requests) != expected {
+    fail Wrong { what: "the feasible pairs differ" }
+  }
+}
+
+// This has more requests than 16 bits can number, and about two billion pairs.
+fn check_large_batch(service: Service, requests: [Request]) {
+  plan = pairing.plan(service, requests)
+  var placed = plan.solo.map(alone => alone.stops[0].request)
+  for trip in plan.shared { placed.extend([trip.a.request, trip.b.request]) }
+  if placed.sorted() != List<Size>.filled_by(requests.size, index => index) {
+    fail Wrong { what: "a request was lost or placed twice" }
+  }
+
+  for a in 0..requests.size by 5000 {
+    for b in 0..requests.size {
+      if a != b { _ = checked_saving(plan, a, b) }
+    }
+  }
+}
+
+fn main() {
+  town = Service { seats: 4, seconds_per_block: 2, base_cents: 250, cents_per_block: 45 }
+  city = Spread { blocks: 100, seconds: 90, window: 60, detour: 40 }
+  widest = Spread {
+    blocks: 60_000,
+    seconds: 4_000_000_000,
+    window: 4_000_000_000,
+    detour: 100_000_000,
+  }
+
+  check_all_pairs(town, batch(1001, Spread { blocks: 3, seconds: 12, window: 8, detour: 6 }))
+  check_all_pairs(town, batch(1002, city))
+  check_all_pairs(Service { ..town, seconds_per_block: 600 }, batch(1003, widest))
+  check_large_batch(town, batch(66_000, city))
+}
