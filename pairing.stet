@@ -75,6 +75,7 @@ Verdict is Shown {
 
 // Pairs up a batch of requests, the greatest saving first, and sends the rest alone.
 pub fn plan(service: Service, requests: [Request]) -> Plan {
+  claim result.service == service and result.requests == requests
   claim every offer in result.shared { promises.is_rideable(service, requests, offer) }
   claim every offer in result.shared { promises.is_fairly_priced(service, requests, offer) }
   claim every offer in result.solo { promises.is_direct_ride(service, requests, offer) }
@@ -109,7 +110,8 @@ pub fn Plan.trip_for(self, index: Size) -> read Trip? { @shared[try @trip_of[ind
 // Says why two different requests of the batch don't share a trip, unless they do. In a refusal,
 // rider A is `a` and rider B is `b`.
 pub fn Plan.explain(self, a: Size, b: Size) -> Verdict {
-  require a != b
+  require a < @requests.size, b < @requests.size, a != b
+  claim (result is :refused(_)) != promises.could_share(@service, @requests[a], @requests[b])
 
   possible = trip.shared(@service, @requests, a, b) catch refusal { return :refused(refusal) }
   if @trip_of[a] is not none and @trip_of[a] == @trip_of[b] { return :paired }

@@ -65,8 +65,12 @@ pub spec fn keeps_limits(
   }
 }
 
-pub spec fn saves_driving(a: Request, b: Request, order: Order) -> Bool {
-  route_blocks(a, b, order) < distance(a.pickup, a.dropoff) + distance(b.pickup, b.dropoff)
+// Whether there's any order and timing that keeps a pair's limits and saves some driving.
+pub spec fn could_share(service: Service, a: Request, b: Request) -> Bool {
+  alone = distance(a.pickup, a.dropoff) + distance(b.pickup, b.dropoff)
+  a.seats + b.seats <= service.seats and any order: Order, ride_a: Ride, ride_b: Ride {
+    keeps_limits(service, a, b, order, ride_a, ride_b) and route_blocks(a, b, order) < alone
+  }
 }
 
 // Whether two stops take a request from its pickup to its drop-off, within its limits.

@@ -4,7 +4,7 @@ import ./fare { Cents }
 import ./pair { Refusal }
 import ./promises
 import ./request { Point, Request, Service }
-import ./route { Order, Ride }
+import ./route { Ride }
 
 pub type Action = pickup | dropoff
 
@@ -31,15 +31,7 @@ pub fn shared(service: Service, requests: [Request], a: Size, b: Size) -> Trip f
   claim if succeeds { result.a.request == a and result.b.request == b }
   claim if succeeds { promises.is_rideable(service, requests, result) }
   claim if succeeds { promises.is_fairly_priced(service, requests, result) }
-
-  // A pair is never refused if some way of driving it keeps the limits and saves driving.
-  claim every order: Order, ride_a: Ride, ride_b: Ride {
-    if requests[a].seats + requests[b].seats <= service.seats
-        and promises.keeps_limits(service, requests[a], requests[b], order, ride_a, ride_b)
-        and promises.saves_driving(requests[a], requests[b], order) {
-      succeeds
-    }
-  }
+  claim succeeds == promises.could_share(service, requests[a], requests[b])
 
   (request_a, request_b) = (requests[a], requests[b])
   best = pair.best_route(service, request_a, request_b)
