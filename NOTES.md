@@ -17,3 +17,21 @@
 5. The feasible pairs are exactly those that a plain check of each pair finds.
 6. My request is in the plan exactly once.
 7. If two of us weren't paired, the reason that we're given is true.
+
+## Other rules
+- Of pairs that save the same, the one with the earlier request in the batch goes first, and then the
+  one with the earlier second request.
+- Of orders that are equally short, the first of ABAB, ABBA, BAAB and BABA is used. In a plan, A is
+  the earlier request in the batch.
+- A shared trip's second pickup is as early as it can be. Its first is put off so that nobody has to
+  wait in the car, as far as the first passenger's window allows.
+- A solo trip starts when its window opens.
+- Getting in and out takes no time. Waiting isn't driving, so it's neither charged for nor taken off
+  a saving.
+- Shares are rounded to the nearest cent, and A pays a cent that's evenly split.
+- A refusal gives the seats first. Otherwise it gives one limit for each order: the pickup window,
+  or else A's detour, or else B's.
+- A pair whose only orders within its limits save nothing is refused for that, even if an order that
+  breaks a limit would have saved.
+- Asking about a request that isn't in the batch, or about one paired with itself, is the caller's
+  bug, and panics.
