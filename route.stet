@@ -33,8 +33,6 @@ pub fn attempt(service: Service, a: Request, b: Request, order: Order) -> Attemp
     route.order == order
       and route.blocks == promises.route_blocks(a, b, order)
       and promises.keeps_limits(service, a, b, order, route.a, route.b)
-  } by {
-    cases order
   }
 
   // An order is only given up if no times at all would do.
