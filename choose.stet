@@ -6,12 +6,19 @@
 // two are each other's best. No better pair can take either of them, so the sort would choose them
 // too. It needs at most three searches for every two requests, and memory in proportion to them.
 
+import ./lanes { Frame, Width }
 import ./pool { Pool }
 import ./request { Request, Service }
 
 // Returns the partner of each request, or none for one that's left alone.
 pub fn partners(service: Service, requests: [Request]) -> List<Size?> {
-  var waiting = Pool.new(service, requests), chain = List<Size>()
+  if requests.is_empty() { return [] }
+  frame = Frame.new(service, requests)
+  if frame.fits_16_bits() { choose<i16>(frame, requests) } else { choose<i32>(frame, requests) }
+}
+
+fn choose<N: Width>(frame: Frame, requests: [Request]) -> List<Size?> {
+  var waiting = Pool<N>.new(frame, requests), chain = List<Size>()
   var partner_of = List<Size?>.filled(requests.size, none)
   for start in 0..requests.size {
     if waiting.has(start) { chain.push(start) }

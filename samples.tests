@@ -17,8 +17,9 @@ pub fn along(from: Int, to: Int) -> Request {
 }
 
 // In a tiny world, ties and limits that are only just kept are common. An extreme one has only
-// numbers at the ends of their ranges, where a 32-bit lane would overflow if it could.
-pub type World = tiny | city | extreme
+// numbers at the ends of their ranges, where a 32-bit lane would overflow if it could. A lopsided
+// one is tiny, but for a few numbers that are as large as they can be.
+pub type World = tiny | city | extreme | lopsided
 
 pub fn batch(world: World, size: Size, seed: u32) -> (Service, List<Request>) {
   var rng = random.new(seed)
@@ -56,6 +57,7 @@ fn any_point(edit rng: random.Rng, world: World) -> Point {
 fn draw(edit rng: random.Rng, world: World, low: Int, tiny: Int, city: Int, extreme: Int) -> Int {
   match world {
     :tiny => low + rng.below(tiny - low + 1)
+    :lopsided => if rng.chance(0.03) { extreme } else { low + rng.below(tiny - low + 1) }
     :city => low + rng.below(city - low + 1)
     :extreme => if rng.chance(0.5) { low + rng.below(2) } else { extreme - rng.below(2) }
   }
