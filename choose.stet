@@ -7,8 +7,9 @@
 // too. It needs at most three searches for every two requests, and memory in proportion to them.
 
 import ./lanes { Frame, Width }
-import ./pool { Pool }
+import ./pool { Candidate, Pool }
 import ./request { Request, Service }
+import ./tree { Tree }
 
 // Returns the partner of each request, or none for one that's left alone.
 pub fn partners(service: Service, requests: [Request]) -> List<Size?> {
@@ -18,27 +19,46 @@ pub fn partners(service: Service, requests: [Request]) -> List<Size?> {
 }
 
 fn choose<N: Width>(frame: Frame, requests: [Request]) -> List<Size?> {
-  var waiting = Pool<N>.new(frame, requests), chain = List<Size>()
+  all = Tree<N>.new(frame, requests)
+  var waiting = Pool<N>.new(all), chain = List<Candidate<N>>()
   var partner_of = List<Size?>.filled(requests.size, none)
-  for start in 0..requests.size {
-    if waiting.has(start) { chain.push(start) }
+  for start in longest_first(all, frame.across) {
+    if waiting.has(start) {
+      chain.push(Candidate { saved: 0, index: all.index(start), slot: start })
+    }
 
     // Each link beats the one before it, and best_partner breaks ties the same way from both ends
     // of a pair, so the chain can't run in a circle.
     while chain.pop() is some(tip) {
-      match waiting.best_partner(tip) {
-        none => waiting.remove(tip)
-        some(best) if chain.last() == best => {
-          _ = chain.pop()
-          waiting.remove(tip)
-          waiting.remove(best)
-          partner_of[tip] = best
-          partner_of[best] = tip
+      // The chain's first request has only itself to fall back on, which any saving beats.
+      rival = if chain.last() is some(before) {
+        Candidate { ..before, saved: tip.saved }
+      } else {
+        Candidate { saved: N.one, index: pool.no_index, slot: tip.slot }
+      }
+
+      best = waiting.best_partner(all, tip.slot, rival)
+      if best.slot != rival.slot {
+        chain.push(tip)
+        chain.push(best)
+      } else {
+        waiting.remove(tip.slot)
+        if chain.pop() is some(before) {
+          waiting.remove(before.slot)
+          partner_of[tip.index] = before.index
+          partner_of[before.index] = tip.index
         }
-        some(best) => chain.extend([tip, best])
       }
     }
   }
 
   partner_of
+}
+
+// Returns every slot, in roughly the order of their rides' lengths. A pair saves no more than its
+// shorter ride, so the longest rides choose first, and chains that start with them are short.
+fn longest_first<N: Width>(all: Tree<N>, across: Int) -> List<u32> {
+  var slots = List.filled_by(all.size, slot => u32(slot))
+  slots.sort_by_int(slot => across - all.lane(slot).direct.int())
+  slots
 }

@@ -49,7 +49,7 @@ i16 is Width {
 i32 is Width {
   Small = Small32
   Large = Large32
-  infeasible = -2_000_000_000
+  infeasible = -2_140_000_000
   one = 1
   inline fn small(n: Int) -> Small32 { i32(n) }
   inline fn large(n: Int) -> Large32 { i32(n) }
@@ -152,7 +152,7 @@ pub fn Frame.fits_16_bits(self) -> Bool {
   3 * @across <= small_limit and @middle_tick < large_limit and @service.seats <= large_limit
 }
 
-inline fn Frame.place(self, point: Point) -> Place<Int> {
+pub inline fn Frame.place(self, point: Point) -> Place<Int> {
   at = diagonals(point)
   Place { u: at.u - @corner.u, v: at.v - @corner.v }
 }

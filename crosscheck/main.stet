@@ -44,6 +44,23 @@ fn checked_saving(plan: Plan, a: Size, b: Size) -> Int? {
   }
 }
 
+// Whether a request's trip is with this pair, or with one that sorting by saving puts before it.
+fn is_taken_by_then(plan: Plan, index: Size, pair: Pair) -> Bool {
+  plan.trip_for(index) is some(trip)
+    and (-trip.seconds_saved, trip.a.request, trip.b.request)
+      <= (-pair.seconds_saved, pair.a, pair.b)
+}
+
+// Only one choice passes this for every feasible pair, and it's the one that sorting gives.
+fn check_choice(plan: Plan, pairs: [Pair]) {
+  for pair in pairs {
+    if pair.seconds_saved > 0
+        and not [pair.a, pair.b].any(one => is_taken_by_then(plan, one, pair)) {
+      fail Wrong { what: "{pair.a} and {pair.b} should have been chosen" }
+    }
+  }
+}
+
 fn check_all_pairs(service: Service, requests: [Request]) {
   plan = pairing.plan(service, requests)
   var expected = List<Pair>()
@@ -57,6 +74,8 @@ fn check_all_pairs(service: Service, requests: [Request]) {
   if expected.is_empty() or pairing.feasible_pairs(service, requests) != expected {
     fail Wrong { what: "the feasible pairs differ" }
   }
+
+  check_choice(plan, expected)
 }
 
 // This has more requests than 16 bits can number, and about two billion pairs.
@@ -85,8 +104,8 @@ fn main() {
     detour: 100_000_000,
   }
 
-  check_all_pairs(town, batch(1001, Spread { blocks: 3, seconds: 12, window: 8, detour: 6 }))
-  check_all_pairs(town, batch(1002, city))
-  check_all_pairs(Service { ..town, seconds_per_block: 600 }, batch(1003, widest))
+  check_all_pairs(town, batch(3001, Spread { blocks: 3, seconds: 12, window: 8, detour: 6 }))
+  check_all_pairs(town, batch(3002, city))
+  check_all_pairs(Service { ..town, seconds_per_block: 600 }, batch(3003, widest))
   check_large_batch(town, batch(66_000, city))
 }

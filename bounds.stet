@@ -1,0 +1,186 @@
+// Bounds on a set of requests, which say the most that any of them could save with another request.
+// They settle all of a block's pairs at once when none can be good enough.
+
+import masks
+import ./lanes { Block, Lane, Place, Width, per_block }
+
+data Area<N> { low: Place<N>, high: Place<N> }
+
+// Times are in whole ticks. Each number is the most hopeful that any request in the set has.
+pub data Bound<N> {
+  pickups: Area<N>,
+  dropoffs: Area<N>,
+  direct: N,
+  earliest: N,
+  latest: N,
+  deadline: N,
+}
+
+// Thirty-two Bounds, with a vector for each number.
+pub type Bounds<N: Width> {
+  // A bit for each lane whose set isn't empty.
+  pub readonly occupied: u32,
+  pickups: Areas<N>,
+  dropoffs: Areas<N>,
+  direct: [N.Small; per_block],
+  earliest: [N.Large; per_block],
+  latest: [N.Large; per_block],
+  deadline: [N.Large; per_block],
+}
+
+data Areas<N: Width> {
+  low_u: [N.Small; per_block],
+  low_v: [N.Small; per_block],
+  high_u: [N.Small; per_block],
+  high_v: [N.Small; per_block],
+}
+
+pub fn Bounds.new() -> Bounds<N> {
+  (small, large) = ([N.small(0); per_block], [N.large(0); per_block])
+  areas = Areas<N> { low_u: small, low_v: small, high_u: small, high_v: small }
+  Bounds {
+    occupied: 0,
+    pickups: areas,
+    dropoffs: areas,
+    direct: small,
+    earliest: large,
+    latest: large,
+    deadline: large,
+  }
+}
+
+inline fn Areas.get(self, k: masks.Lane32) -> Area<N> {
+  Area {
+    low: Place { u: N.from_small(@low_u[k]), v: N.from_small(@low_v[k]) },
+    high: Place { u: N.from_small(@high_u[k]), v: N.from_small(@high_v[k]) },
+  }
+}
+
+inline fn Areas.set(edit self, k: masks.Lane32, area: Area<N>) {
+  (@low_u[k], @low_v[k]) = (N.small(area.low.u.int()), N.small(area.low.v.int()))
+  (@high_u[k], @high_v[k]) = (N.small(area.high.u.int()), N.small(area.high.v.int()))
+}
+
+inline fn Bounds.get(self, k: masks.Lane32) -> Bound<N> {
+  Bound {
+    pickups: @pickups.get(k),
+    dropoffs: @dropoffs.get(k),
+    direct: N.from_small(@direct[k]),
+    earliest: N.from_large(@earliest[k]),
+    latest: N.from_large(@latest[k]),
+    deadline: N.from_large(@deadline[k]),
+  }
+}
+
+pub inline fn Bounds.set(edit self, k: masks.Lane32, bound: Bound<N>) {
+  @occupied |= u32(1) << k
+  @pickups.set(k, bound.pickups)
+  @dropoffs.set(k, bound.dropoffs)
+  @direct[k] = N.small(bound.direct.int())
+  @earliest[k] = N.large(bound.earliest.int())
+  @latest[k] = N.large(bound.latest.int())
+  @deadline[k] = N.large(bound.deadline.int())
+}
+
+pub inline fn Bounds.clear(edit self, k: masks.Lane32) { @occupied &= ~(u32(1) << k) }
+
+// The bound on those of a block's requests that have a bit in `which`.
+pub inline fn around_block<N: Width>(block: Block<N>, which: u32) -> Bound<N> {
+  around(which, k => alone(block.get(k)))
+}
+
+// The bound on all 32 sets together.
+pub inline fn Bounds.joined(self) -> Bound<N> { around(@occupied, k => @get(k)) }
+
+inline fn alone<N: Width>(lane: Lane<N>) -> Bound<N> {
+  Bound {
+    pickups: Area { low: lane.pickup, high: lane.pickup },
+    dropoffs: Area { low: lane.dropoff, high: lane.dropoff },
+    direct: lane.direct,
+    earliest: lane.earliest.ticks,
+    latest: lane.latest.ticks,
+    deadline: lane.deadline.ticks,
+  }
+}
+
+inline fn around<N: Width>(which: u32, at: fn(masks.Lane32) -> Bound<N>) -> Bound<N> {
+  require which != 0
+
+  Bound {
+    pickups: area_around(which, k => at(k).pickups),
+    dropoffs: area_around(which, k => at(k).dropoffs),
+    direct: greatest(which, k => at(k).direct),
+    earliest: least(which, k => at(k).earliest),
+    latest: greatest(which, k => at(k).latest),
+    deadline: greatest(which, k => at(k).deadline),
+  }
+}
+
+inline fn area_around<N: Width>(which: u32, at: fn(masks.Lane32) -> Area<N>) -> Area<N> {
+  Area {
+    low: Place { u: least(which, k => at(k).low.u), v: least(which, k => at(k).low.v) },
+    high: Place { u: greatest(which, k => at(k).high.u), v: greatest(which, k => at(k).high.v) },
+  }
+}
+
+pub inline fn greatest<N: Width>(which: u32, at: fn(masks.Lane32) -> N) -> N {
+  var most = N.infeasible
+  for k in 0..per_block {
+    n = at(k)
+    most = max(most, if (which >> k) & 1 == 1 { n } else { N.infeasible })
+  }
+
+  most
+}
+
+inline fn least<N: Width>(which: u32, at: fn(masks.Lane32) -> N) -> N {
+  var fewest = 0 - N.infeasible
+  for k in 0..per_block {
+    n = at(k)
+    fewest = min(fewest, if (which >> k) & 1 == 1 { n } else { 0 - N.infeasible })
+  }
+
+  fewest
+}
+
+// The shortest drive between a place and an area.
+inline fn gap<N: Width>(place: Place<N>, area: Area<N>) -> N {
+  beside = max(area.low.u - place.u, place.u - area.high.u)
+  max(max(beside, 0), max(area.low.v - place.v, place.v - area.high.v))
+}
+
+// At least as much as `one` saves with any request of the set. It follows lanes.saving, with each
+// leg as short as it could be.
+inline fn most_saved<N: Width>(one: Lane<N>, set: Bound<N>) -> N {
+  (pickups, dropoffs) = (gap(one.pickup, set.pickups), gap(one.dropoff, set.dropoffs))
+  (to_own, to_theirs) = (gap(one.dropoff, set.pickups), gap(one.pickup, set.dropoffs))
+  can_go_first = (one.earliest.ticks + pickups <= set.latest)
+    & (set.earliest + to_own <= one.deadline.ticks)
+    & (pickups + to_own <= one.longest_ride)
+
+  can_go_second =
+    (set.earliest + pickups <= one.latest.ticks) & (one.earliest.ticks + to_theirs <= set.deadline)
+
+  first = most_saved_from(one.direct, set.direct, pickups, to_own, dropoffs)
+  second = most_saved_from(set.direct, one.direct, pickups, to_theirs, dropoffs)
+  max(
+    if can_go_first { first } else { N.infeasible },
+    if can_go_second { second } else { N.infeasible },
+  )
+}
+
+// A part of a route is never shorter than the direct drive between its ends, which gives each order
+// more than one bound.
+inline fn most_saved_from<N: Width>(first: N, second: N, pickups: N, across: N, dropoffs: N) -> N {
+  (rest_of_first, rest_of_second) = (first - pickups, second - dropoffs)
+  leaving_first = min(rest_of_first + rest_of_second - across, min(rest_of_first, rest_of_second))
+  leaving_last = min(rest_of_first - dropoffs, second)
+  max(leaving_first, leaving_last)
+}
+
+// The most that one request could save with each set, or `infeasible`.
+pub inline fn Bounds.most_saved(self, one: Lane<N>) -> [N; per_block] {
+  var saved = [N.infeasible; per_block]
+  for k in 0..per_block { saved[k] = most_saved(one, @get(k)) }
+  saved
+}
