@@ -27,3 +27,15 @@ test "a chain can run through the whole batch" {
   requests = List.filled_by(40, i => along(100 * i, 100 * (i + 1) + i + 1))
   expect partners(town, requests) == List<Size?>.filled_by(40, i => i ^ 1)
 }
+
+test "workers that search at the same time agree" (world: World, seed: u32, workers: u8, turn: u8) {
+  (service, requests) = samples.batch(world, 70, seed)
+  team = Team { workers: 1 + workers % 5, turn: 1 + turn % 9 }
+  expect partners_by(team, service, requests) == plain.partners(service, requests)
+}
+
+test "so do workers that all want the same partner" {
+  team = Team { workers: 4, turn: each(1, 2, 3, 50) }
+  expect partners_by(team, town, List.filled(100, along(0, 9)))
+    == List<Size?>.filled_by(100, i => i ^ 1)
+}

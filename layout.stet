@@ -4,22 +4,45 @@
 // It's that of a k-d tree. The batch is cut into four along the axis on which it's most spread out,
 // and so is each part, until the parts are single blocks.
 
+import parallel
 import ./lanes { Frame, per_block }
 import ./request { Request }
 
-const axes = 6
+const axes = 7
+const heading_axis = 6
 const most_parts = 4
 const sample_size = 16
 const buckets = 64
+const full_turn = buckets
 
-// A request's pickup, drop-off, length and time.
+// A request's pickup, drop-off, length, time and heading.
 type Keys = [u32; axes]
 
 inline fn keys_of(frame: Frame, request: Request) -> Keys {
   (from, to) = (frame.place(request.pickup), frame.place(request.dropoff))
   length = request.pickup.blocks_to(request.dropoff)
   time = (request.earliest + min(request.latest, frame.start + frame.horizon)) / 2 - frame.start
-  [u32(from.u), u32(from.v), u32(to.u), u32(to.v), u32(length), u32(time)]
+  [
+    u32(from.u),
+    u32(from.v),
+    u32(to.u),
+    u32(to.v),
+    u32(length),
+    u32(time),
+    u32(heading(request, length)),
+  ]
+}
+
+// The direction of a ride, from 0 to a full turn.
+inline fn heading(request: Request, length: Int) -> Int {
+  half_turn = full_turn / 2
+  eastward = (length + request.dropoff.x - request.pickup.x) * half_turn / (2 * length + 1)
+  if request.dropoff.y < request.pickup.y { half_turn + eastward } else { half_turn - 1 - eastward }
+}
+
+// How many threads a batch is worth dividing among.
+pub fn shares(size: Size) -> Size {
+  if size <= 1024 { 1 } else { most_parts }
 }
 
 // Returns each position in the batch once.
@@ -27,12 +50,25 @@ pub fn arrange(frame: Frame, requests: [Request]) -> List<u32> {
   var order = List.filled_by(requests.size, index => u32(index))
   if requests.size <= per_block { return order }
 
-  keys = requests.map(request => keys_of(frame, request))
+  keys = parallel.map(requests, request => keys_of(frame, request))
 
   // How much a step along each axis matters to a pair. These were found by trial.
-  weights: [F32; axes] = [1.0, 1.0, 1.0, 1.0, 1.4, 0.7 / F32(frame.service.seconds_per_block)]
+  weights: [F32; axes] = [1.0, 1.0, 1.0, 1.0, 1.4, 0.7 / F32(frame.service.seconds_per_block), 0.0]
   var spare = List.filled(order.size, Sorting { index: 0, bucket: 0 })
-  divide(keys, weights, edit order, edit spare)
+  if shares(order.size) == 1 {
+    divide(keys, weights, edit order, edit spare)
+    return order
+  }
+
+  // Partners head the same way, so a thread whose share is a range of headings seldom strays from
+  // it.
+  all_round = Extent { axis: heading_axis, low: 0, high: full_turn - 1 }
+  sort_roughly(keys, all_round, edit order, edit spare)
+  parallel.parts(edit order, cuts(order.size), (_, edit part) => {
+    var own_spare = List.filled(part.size, Sorting { index: 0, bucket: 0 })
+    divide(keys, weights, edit part, edit own_spare)
+  })
+
   order
 }
 
@@ -42,15 +78,22 @@ fn divide(keys: [Keys], weights: [F32; axes], edit order: [u32], edit spare: [So
   if order.size <= per_block { return }
 
   sort_roughly(keys, widest_axis(keys, weights, order), edit order, edit spare[..order.size])
-
-  // No cut falls inside a block, or inside a group of blocks until there's only one.
-  unit = if order.size > per_block * per_block { per_block * per_block } else { per_block }
-  units = order.size.ceil_div(unit)
-  parts = min(units, most_parts)
-  for part in 0..parts {
-    (from, to) = (part * units / parts * unit, (part + 1) * units / parts * unit)
-    divide(keys, weights, edit order[from..min(to, order.size)], edit spare)
+  ends = cuts(order.size)
+  for part in 0..most_parts {
+    divide(keys, weights, edit order[ends[part]..ends[part + 1]], edit spare)
   }
+}
+
+// Where each part begins and ends. Some may be empty. No cut falls inside a block, or inside a
+// group of blocks until there's only one.
+fn cuts(size: Size) -> [Int; most_parts + 1] {
+  unit = if size > per_block * per_block { per_block * per_block } else { per_block }
+  var ends = [0; most_parts + 1]
+  for part in 1..=most_parts {
+    ends[part] = min(part * size.ceil_div(unit) / most_parts * unit, size)
+  }
+
+  ends
 }
 
 // An axis, and the range that most keys have on it.

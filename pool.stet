@@ -89,8 +89,7 @@ pub simd fn Pool.best_partner(
 inline fn take_best<N: Width>(hopes: [N; per_block], edit left: u32, least: N) -> Size? {
   left &= masks.bitmask_x32(k => hopes[k] >= least)
   if left == 0 { return none }
-  most = bounds.greatest(left, k => hopes[k])
-  at = masks.first_set_bit(left & masks.bitmask_x32(k => hopes[k] == most))
+  at = masks.first_set_bit(left)
   left &= ~bit(at)
   at
 }

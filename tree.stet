@@ -1,6 +1,7 @@
 // A batch, arranged for searching. Similar requests share a block, 32 blocks make a group, and
 // there's a bound on each block and each group. A request's slot is its position in this order.
 
+import parallel
 import ./bounds { Bounds }
 import ./lanes { Block, Frame, Lane, Width, per_block }
 import ./layout
@@ -10,8 +11,8 @@ pub type Tree<N: Width> {
   pub readonly size: Size,
   pub readonly blocks: List<Block<N>>,
 
-  // The position in the batch of each block's requests.
-  pub readonly indexes: List<[u32; per_block]>,
+  // The position in the batch of each slot's request.
+  pub readonly indexes: List<u32>,
 
   // Block b's bound is in lane b % 32 of item b / 32, and likewise for a group.
   pub readonly on_blocks: List<Bounds<N>>,
@@ -20,21 +21,24 @@ pub type Tree<N: Width> {
 }
 
 pub fn Tree.new(frame: Frame, requests: [Request]) -> Tree<N> {
-  var blocks = List<Block<N>>(), indexes = List<[u32; per_block]>()
   order = layout.arrange(frame, requests)
-  blocks.reserve_exact(order.size.ceil_div(per_block))
-  for members in order.chunks(per_block) {
-    blocks.push(Block<N>.new(members.size, k => frame.lane(requests[members[k]])))
-    var row = [u32(0); per_block]
-    row[..members.size].copy_from(members)
-    indexes.push(row)
-  }
+  blocks = parallel.filled_by(order.size.ceil_div(per_block), block => {
+    members = order.chunk_up_to(block, per_block)
+    Block<N>.new(members.size, k => frame.lane(requests[members[k]]))
+  })
 
   size = requests.size
   on_blocks =
     List.filled_by(blocks.size.ceil_div(per_block), group => bound_blocks(blocks, size, group))
   on_groups = on_blocks.chunks(per_block).map(groups => bound_groups(groups))
-  Tree { size, blocks, indexes, on_blocks, on_groups, car_seats: N.large(frame.service.seats) }
+  Tree {
+    size,
+    blocks,
+    indexes: order,
+    on_blocks,
+    on_groups,
+    car_seats: N.large(frame.service.seats),
+  }
 }
 
 simd fn bound_blocks<N: Width>(blocks: [Block<N>], size: Size, group: Size) -> Bounds<N> {
@@ -61,6 +65,6 @@ pub inline fn Tree.lane(self, slot: Size) -> Lane<N> {
   @blocks[slot / per_block].get(slot % per_block)
 }
 
-pub inline fn Tree.index(self, slot: Size) -> u32 { @indexes[slot / per_block][slot % per_block] }
+pub inline fn Tree.index(self, slot: Size) -> u32 { @indexes[slot] }
 
 pub inline fn Tree.spare_seats(self, one: Lane<N>) -> N { N.from_large(@car_seats) - one.seats }
