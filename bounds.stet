@@ -11,6 +11,7 @@ pub data Bound<N> {
   pickups: Area<N>,
   dropoffs: Area<N>,
   direct: N,
+  longest_ride: N,
   earliest: N,
   latest: N,
   deadline: N,
@@ -23,6 +24,7 @@ pub type Bounds<N: Width> {
   pickups: Areas<N>,
   dropoffs: Areas<N>,
   direct: [N.Small; per_block],
+  longest_ride: [N.Small; per_block],
   earliest: [N.Large; per_block],
   latest: [N.Large; per_block],
   deadline: [N.Large; per_block],
@@ -43,6 +45,7 @@ pub fn Bounds.new() -> Bounds<N> {
     pickups: areas,
     dropoffs: areas,
     direct: small,
+    longest_ride: small,
     earliest: large,
     latest: large,
     deadline: large,
@@ -66,6 +69,7 @@ inline fn Bounds.get(self, k: masks.Lane32) -> Bound<N> {
     pickups: @pickups.get(k),
     dropoffs: @dropoffs.get(k),
     direct: N.from_small(@direct[k]),
+    longest_ride: N.from_small(@longest_ride[k]),
     earliest: N.from_large(@earliest[k]),
     latest: N.from_large(@latest[k]),
     deadline: N.from_large(@deadline[k]),
@@ -77,6 +81,7 @@ pub inline fn Bounds.set(edit self, k: masks.Lane32, bound: Bound<N>) {
   @pickups.set(k, bound.pickups)
   @dropoffs.set(k, bound.dropoffs)
   @direct[k] = N.small(bound.direct.int())
+  @longest_ride[k] = N.small(bound.longest_ride.int())
   @earliest[k] = N.large(bound.earliest.int())
   @latest[k] = N.large(bound.latest.int())
   @deadline[k] = N.large(bound.deadline.int())
@@ -97,6 +102,7 @@ inline fn alone<N: Width>(lane: Lane<N>) -> Bound<N> {
     pickups: Area { low: lane.pickup, high: lane.pickup },
     dropoffs: Area { low: lane.dropoff, high: lane.dropoff },
     direct: lane.direct,
+    longest_ride: lane.longest_ride,
     earliest: lane.earliest.ticks,
     latest: lane.latest.ticks,
     deadline: lane.deadline.ticks,
@@ -110,6 +116,7 @@ inline fn around<N: Width>(which: u32, at: fn(masks.Lane32) -> Bound<N>) -> Boun
     pickups: area_around(which, k => at(k).pickups),
     dropoffs: area_around(which, k => at(k).dropoffs),
     direct: greatest(which, k => at(k).direct),
+    longest_ride: greatest(which, k => at(k).longest_ride),
     earliest: least(which, k => at(k).earliest),
     latest: greatest(which, k => at(k).latest),
     deadline: greatest(which, k => at(k).deadline),
@@ -149,23 +156,52 @@ inline fn gap<N: Width>(place: Place<N>, area: Area<N>) -> N {
   max(max(beside, 0), max(area.low.v - place.v, place.v - area.high.v))
 }
 
-// At least as much as `one` saves with any request of the set. It follows lanes.saving, with each
-// leg as short as it could be.
+// The shortest that each leg of a route could be, between one request and any of a set.
+data Legs<N> { pickups: N, dropoffs: N, to_own_dropoff: N, to_their_dropoffs: N }
+
+inline fn legs_between<N: Width>(one: Lane<N>, set: Bound<N>) -> Legs<N> {
+  Legs {
+    pickups: gap(one.pickup, set.pickups),
+    dropoffs: gap(one.dropoff, set.dropoffs),
+    to_own_dropoff: gap(one.dropoff, set.pickups),
+    to_their_dropoffs: gap(one.pickup, set.dropoffs),
+  }
+}
+
+// In either order, the first passenger rides to the second's pickup, and from there to their own
+// drop-off by some way or other.
+inline fn may_get_in_first<N: Width>(one: Lane<N>, set: Bound<N>, legs: Legs<N>) -> Bool {
+  (one.earliest.ticks + legs.pickups <= set.latest)
+    & (set.earliest + legs.to_own_dropoff <= one.deadline.ticks)
+    & (legs.pickups + legs.to_own_dropoff <= one.longest_ride)
+}
+
+inline fn may_get_in_second<N: Width>(one: Lane<N>, set: Bound<N>, legs: Legs<N>) -> Bool {
+  (set.earliest + legs.pickups <= one.latest.ticks)
+    & (one.earliest.ticks + legs.to_their_dropoffs <= set.deadline)
+    & (legs.pickups + legs.to_their_dropoffs <= set.longest_ride)
+}
+
+// This is true if `one` makes a feasible pair with any request of the set.
+inline fn may_share<N: Width>(one: Lane<N>, set: Bound<N>) -> Bool {
+  legs = legs_between(one, set)
+
+  // Whoever gets out last rides by way of the other's drop-off.
+  may_get_out = (legs.to_their_dropoffs + legs.dropoffs <= one.longest_ride)
+    | (legs.to_own_dropoff + legs.dropoffs <= set.longest_ride)
+
+  may_get_out & (may_get_in_first(one, set, legs) | may_get_in_second(one, set, legs))
+}
+
+// At least as much as `one` saves with any request of the set.
 inline fn most_saved<N: Width>(one: Lane<N>, set: Bound<N>) -> N {
-  (pickups, dropoffs) = (gap(one.pickup, set.pickups), gap(one.dropoff, set.dropoffs))
-  (to_own, to_theirs) = (gap(one.dropoff, set.pickups), gap(one.pickup, set.dropoffs))
-  can_go_first = (one.earliest.ticks + pickups <= set.latest)
-    & (set.earliest + to_own <= one.deadline.ticks)
-    & (pickups + to_own <= one.longest_ride)
-
-  can_go_second =
-    (set.earliest + pickups <= one.latest.ticks) & (one.earliest.ticks + to_theirs <= set.deadline)
-
-  first = most_saved_from(one.direct, set.direct, pickups, to_own, dropoffs)
-  second = most_saved_from(set.direct, one.direct, pickups, to_theirs, dropoffs)
+  legs = legs_between(one, set)
+  first = most_saved_from(one.direct, set.direct, legs.pickups, legs.to_own_dropoff, legs.dropoffs)
+  second =
+    most_saved_from(set.direct, one.direct, legs.pickups, legs.to_their_dropoffs, legs.dropoffs)
   max(
-    if can_go_first { first } else { N.infeasible },
-    if can_go_second { second } else { N.infeasible },
+    if may_get_in_first(one, set, legs) { first } else { N.infeasible },
+    if may_get_in_second(one, set, legs) { second } else { N.infeasible },
   )
 }
 
@@ -183,4 +219,9 @@ pub inline fn Bounds.most_saved(self, one: Lane<N>) -> [N; per_block] {
   var saved = [N.infeasible; per_block]
   for k in 0..per_block { saved[k] = most_saved(one, @get(k)) }
   saved
+}
+
+// A bit for each set that may have a request that `one` could share with.
+pub inline fn Bounds.may_share(self, one: Lane<N>) -> u32 {
+  @occupied & masks.bitmask_x32(k => may_share(one, @get(k)))
 }

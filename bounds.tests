@@ -19,6 +19,7 @@ fn expect_sound<N: Width>(frame: Frame, requests: [Request]) {
       (block.savings(one, N.from_large(N.large(frame.service.seats))), sets.most_saved(one))
     for (set, member) in [(0, 0), (1, 1), (1, 2), (2, 0), (2, 1), (2, 2)] {
       expect hopes[set] >= saved[member]
+      expect saved[member] == N.infeasible or (sets.may_share(one) >> set) & 1 == 1
     }
   }
 }

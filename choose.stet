@@ -51,7 +51,7 @@ type Worker<N: Width> {
 }
 
 fn choose<N: Width>(team: Team, frame: Frame, requests: [Request]) -> List<Size?> {
-  all = Tree<N>.new(frame, requests)
+  all = Tree<N>.new(frame, requests, layout.for_choosing)
   var workers = parallel.filled_by(team.workers, share => Worker {
     waiting: Pool<N>.new(all),
     starts: by_length(all, share * all.size / team.workers, (share + 1) * all.size / team.workers),

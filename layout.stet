@@ -45,15 +45,30 @@ pub fn shares(size: Size) -> Size {
   if size <= 1024 { 1 } else { most_parts }
 }
 
+// How much it matters that a block's requests are alike in each way, next to their drop-offs.
+pub data Priorities { pickup: F32, length: F32, time: F32 }
+
+// These were found by trial. What a pair saves depends on both ends and its length, but whether
+// it's feasible depends most on where and when it's picked up.
+pub const for_choosing = Priorities { pickup: 1.0, length: 1.4, time: 0.7 }
+pub const for_listing = Priorities { pickup: 2.5, length: 0.5, time: 1.5 }
+
 // Returns each position in the batch once.
-pub fn arrange(frame: Frame, requests: [Request]) -> List<u32> {
+pub fn arrange(frame: Frame, requests: [Request], priorities: Priorities) -> List<u32> {
   var order = List.filled_by(requests.size, index => u32(index))
   if requests.size <= per_block { return order }
 
   keys = parallel.map(requests, request => keys_of(frame, request))
-
-  // How much a step along each axis matters to a pair. These were found by trial.
-  weights: [F32; axes] = [1.0, 1.0, 1.0, 1.0, 1.4, 0.7 / F32(frame.service.seconds_per_block), 0.0]
+  Priorities { pickup, length, time } = priorities
+  weights: [F32; axes] = [
+    pickup,
+    pickup,
+    1.0,
+    1.0,
+    length,
+    time / F32(frame.service.seconds_per_block),
+    0.0,
+  ]
   var spare = List.filled(order.size, Sorting { index: 0, bucket: 0 })
   if shares(order.size) == 1 {
     divide(keys, weights, edit order, edit spare)

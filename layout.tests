@@ -4,17 +4,18 @@ fn positions(size: Size) -> List<u32> { List.filled_by(size, index => u32(index)
 
 test "each request gets one slot" (world: World, size: u8, seed: u32) {
   (service, requests) = samples.batch(world, 1 + Int(size), seed)
-  expect arrange(Frame.new(service, requests), requests).sorted() == positions(requests.size)
+  expect arrange(Frame.new(service, requests), requests, for_choosing).sorted()
+    == positions(requests.size)
 }
 
 test "so it does in a batch of several groups" {
   (service, requests) = samples.batch(each(World.all), 2100, 1)
-  expect arrange(Frame.new(service, requests), requests).sorted() == positions(2100)
+  expect arrange(Frame.new(service, requests), requests, for_choosing).sorted() == positions(2100)
 }
 
 test "similar requests share a block" {
   requests = List.filled_by(128, index => along(index % 4 * 100, 0))
-  for block in arrange(Frame.new(town, requests), requests).chunks(per_block) {
+  for block in arrange(Frame.new(town, requests), requests, for_choosing).chunks(per_block) {
     expect block.all(index => index % 4 == block[0] % 4)
   }
 }

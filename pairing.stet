@@ -5,7 +5,7 @@ pub module
 import ./choose
 import ./fare
 import ./pair
-import ./pool
+import ./feasible
 import ./promises
 import ./request
 import ./route
@@ -29,7 +29,7 @@ pub type Action = trip.Action
 pub type Share = trip.Share
 pub type Cents = fare.Cents
 
-pub type Pair = pool.Pair
+pub type Pair = feasible.Pair
 pub type Refusal = pair.Refusal
 pub type Breach = route.Breach
 pub type Order = route.Order
@@ -132,5 +132,5 @@ fn Plan.pair_for(self, index: Size) -> Pair? {
 // there once, with a < b, in order of a and then b. In a crowd, that can be nearly all n(n - 1)/2
 // of them.
 pub fn feasible_pairs(service: Service, requests: [Request]) -> List<Pair> {
-  pool.feasible_pairs(service, requests)
+  feasible.feasible_pairs(service, requests)
 }

@@ -28,15 +28,15 @@ test "every request is in the plan exactly once" (world: World, size: u8, seed: 
 
 test "a plan has the plain version's pairs and savings" (world: World, size: u8, seed: u32) {
   (service, requests) = samples.batch(world, size % 40, seed)
-  feasible = plain.feasible_pairs(service, requests)
+  possible = plain.feasible_pairs(service, requests)
   partners = plain.partners(service, requests)
-  expect feasible_pairs(service, requests) == feasible
+  expect feasible_pairs(service, requests) == possible
 
   offered = plan(service, requests).shared.map(offer => {
     Pair { a: offer.a.request, b: offer.b.request, seconds_saved: offer.seconds_saved }
   })
 
-  expect offered == feasible.filter(found => partners[found.a] == found.b)
+  expect offered == possible.filter(found => partners[found.a] == found.b)
 }
 
 test "each kind of verdict has its words" {

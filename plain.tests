@@ -1,7 +1,7 @@
 // A slow and obvious version of the package, for tests to compare it with. It takes the package's
 // types, but calls none of its functions.
 
-import ./pool { Pair }
+import ./feasible { Pair }
 import ./request { Point, Request, Service }
 
 pub fn seconds(service: Service, from: Point, to: Point) -> Int {

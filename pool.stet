@@ -2,13 +2,10 @@
 
 import hint
 import masks
+import cpu/simd512
 import ./bounds { Bounds }
-import ./lanes { Block, Frame, Lane, Width, per_block }
-import ./request { Request, Service }
+import ./lanes { Lane, Width, per_block }
 import ./tree { Tree }
-
-// Two requests whose limits all hold on some route. The saving may be 0 or negative.
-pub data Pair { a: Size, b: Size, seconds_saved: Int }
 
 // The requests of a Tree that are still looking for a partner.
 pub type Pool<N: Width> {
@@ -47,6 +44,7 @@ pub inline fn Pool.remove(edit self, slot: Size) { @blocks[slot / per_block].wai
 
 simd fn Pool.tighten(edit self, all: Tree<N>, block: Size) {
   hint.no_inline()
+  simd512.enable()
   (group, waiting) = (block / per_block, @blocks[block].waiting)
   @blocks[block].bounded = waiting
   edit on_blocks = @on_blocks[group]
@@ -127,35 +125,4 @@ inline fn Pool.search_group(
 
     if members.waiting.count_ones() * 8 <= members.bounded.count_ones() * 7 { @tighten(all, block) }
   }
-}
-
-// Returns each feasible pair once, with a < b, in order of a and then b.
-pub fn feasible_pairs(service: Service, requests: [Request]) -> List<Pair> {
-  if requests.is_empty() { return [] }
-  frame = Frame.new(service, requests)
-  if frame.fits_16_bits() { pairs_in<i16>(frame, requests) } else { pairs_in<i32>(frame, requests) }
-}
-
-simd fn pairs_in<N: Width>(frame: Frame, requests: [Request]) -> List<Pair> {
-  blocks =
-    requests.chunks(per_block).map(these => Block<N>.new(these.size, k => frame.lane(these[k])))
-  var pairs = List<Pair>()
-  for a in 0..requests.size {
-    one = blocks[a / per_block].get(a % per_block)
-    spare_seats = N.from_large(N.large(frame.service.seats)) - one.seats
-    for at in a / per_block..blocks.size {
-      saved = blocks[at].savings(one, spare_seats)
-      var found =
-        u64(masks.bitmask_x32(k => saved[k] != N.infeasible) & tree.lanes_in_use(requests.size, at))
-      while found != 0 {
-        k = masks.first_set_bit(found)
-        b = at * per_block + k
-        seconds_saved = saved[k].int() * frame.service.seconds_per_block
-        if a < b { pairs.push(Pair { a, b, seconds_saved }) }
-        found = masks.clear_first_set_bit(found)
-      }
-    }
-  }
-
-  pairs
 }

@@ -11,7 +11,7 @@ pub type Tree<N: Width> {
   pub readonly size: Size,
   pub readonly blocks: List<Block<N>>,
 
-  // The position in the batch of each slot's request.
+  // The position in the batch of each slot's request. It's 0 for the last block's spare lanes.
   pub readonly indexes: List<u32>,
 
   // Block b's bound is in lane b % 32 of item b / 32, and likewise for a group.
@@ -20,14 +20,15 @@ pub type Tree<N: Width> {
   car_seats: N.Large,
 }
 
-pub fn Tree.new(frame: Frame, requests: [Request]) -> Tree<N> {
-  order = layout.arrange(frame, requests)
+pub fn Tree.new(frame: Frame, requests: [Request], priorities: layout.Priorities) -> Tree<N> {
+  var order = layout.arrange(frame, requests, priorities)
   blocks = parallel.filled_by(order.size.ceil_div(per_block), block => {
     members = order.chunk_up_to(block, per_block)
     Block<N>.new(members.size, k => frame.lane(requests[members[k]]))
   })
 
   size = requests.size
+  order.grow_to(blocks.size * per_block, 0)
   on_blocks =
     List.filled_by(blocks.size.ceil_div(per_block), group => bound_blocks(blocks, size, group))
   on_groups = on_blocks.chunks(per_block).map(groups => bound_groups(groups))
@@ -68,3 +69,10 @@ pub inline fn Tree.lane(self, slot: Size) -> Lane<N> {
 pub inline fn Tree.index(self, slot: Size) -> u32 { @indexes[slot] }
 
 pub inline fn Tree.spare_seats(self, one: Lane<N>) -> N { N.from_large(@car_seats) - one.seats }
+
+// The slot of each request.
+pub fn Tree.slots(self) -> List<u32> {
+  var slots = List.filled(@size, u32(0))
+  for slot, index in @indexes[..@size] { slots[index] = u32(slot) }
+  slots
+}

@@ -21,3 +21,9 @@ test "no pair is lost or made up at the edge of a block" {
   expect feasible_pairs(Service { ..town, seats: 1_000_000_000 }, requests).size
     == size * (size - 1) / 2
 }
+
+test "they're the same in waves of any size" (world: World, seed: u32, jobs: u8, rows: u8) {
+  (service, requests) = samples.batch(world, 70, seed)
+  wave = Wave { jobs: 1 + jobs % 4, rows_per_job: 1 + rows % 9 }
+  expect pairs_by(wave, service, requests) == plain.feasible_pairs(service, requests)
+}
