@@ -17,15 +17,15 @@ import ./pool { Candidate, Pool }
 import ./request { Request, Service }
 import ./tree { Tree }
 
-// Returns the partner of each request, or none for one that's left alone.
-pub fn partners(service: Service, requests: [Request]) -> List<Size?> {
+// Returns the partner of each request, or its own index if it's left alone.
+pub fn partners(service: Service, requests: [Request]) -> List<u32> {
   partners_by(Team { workers: layout.shares(requests.size), turn: 128 }, service, requests)
 }
 
 // A turn is the number of searches that a worker makes before it hears from the others.
 data Team { workers: Size where it > 0, turn: Size where it > 0 }
 
-fn partners_by(team: Team, service: Service, requests: [Request]) -> List<Size?> {
+fn partners_by(team: Team, service: Service, requests: [Request]) -> List<u32> {
   if requests.is_empty() { return [] }
   frame = Frame.new(service, requests)
   if frame.fits_16_bits() {
@@ -50,7 +50,7 @@ type Worker<N: Width> {
   matches: List<Match> = [],
 }
 
-fn choose<N: Width>(team: Team, frame: Frame, requests: [Request]) -> List<Size?> {
+fn choose<N: Width>(team: Team, frame: Frame, requests: [Request]) -> List<u32> {
   all = Tree<N>.new(frame, requests, layout.for_choosing)
   var workers = parallel.filled_by(team.workers, share => Worker {
     waiting: Pool<N>.new(all),
@@ -64,12 +64,10 @@ fn choose<N: Width>(team: Team, frame: Frame, requests: [Request]) -> List<Size?
     for worker in workers { settled.extend(worker.matches) }
   }
 
-  var partner_of = List<Size?>.filled(requests.size, none)
+  var partner_of = List.filled(requests.size, u32(0))
   for found in settled {
-    if found.one != found.other {
-      partner_of[all.index(found.one)] = all.index(found.other)
-      partner_of[all.index(found.other)] = all.index(found.one)
-    }
+    (one, other) = (all.index(found.one), all.index(found.other))
+    (partner_of[one], partner_of[other]) = (other, one)
   }
 
   partner_of

@@ -2,7 +2,7 @@
 
 import ./promises
 import ./request { Request, Service }
-import ./route { Breach, Order, Ride, Route }
+import ./route { Attempt, Breach, Order, Ride, Route }
 
 // Why two requests can't be offered a shared trip.
 pub type Refusal =
@@ -52,17 +52,25 @@ pub fn best_route(service: Service, a: Request, b: Request) -> Route fails Refus
 
   if a.seats + b.seats > service.seats { fail :too_many_seats(a.seats + b.seats) }
 
-  var best: Route? = none, breaches = List<Breach>()
-  for order in Order.all {
-    match route.attempt(service, a, b, order) {
-      :kept(found) => if not (best is some(so_far) and so_far.blocks <= found.blocks) {
-        best = found
-      }
-      :broken(breach) => breaches.push(breach)
-    }
+  // The orders are written out so that they can share their distances.
+  abab = route.attempt(service, a, b, :abab)
+  abba = route.attempt(service, a, b, :abba)
+  baab = route.attempt(service, a, b, :baab)
+  baba = route.attempt(service, a, b, :baba)
+  if abab is :broken(first)
+      and abba is :broken(second)
+      and baab is :broken(third)
+      and baba is :broken(fourth) {
+    fail :breaks_limits([first, second, third, fourth])
   }
 
-  best else fail :breaks_limits(breaches)
+  :kept(best) = better(better(abab, abba), better(baab, baba)) else panic("an order was kept")
+  best
+}
+
+inline fn better(one: Attempt, other: Attempt) -> Attempt {
+  :kept(rival) = other else return one
+  if one is :kept(found) and found.blocks <= rival.blocks { one } else { other }
 }
 
 // The driving time that a route saves over two solo rides. It's negative if the route adds some.

@@ -2,6 +2,7 @@
 
 pub module
 
+import parallel
 import ./choose
 import ./fare
 import ./pair
@@ -46,11 +47,14 @@ pub type Plan {
   // The requests for more seats than a car has.
   pub readonly too_large: List<Size>,
 
-  // These are kept to explain the plan. `trip_of` has each request's position in `shared`.
+  // These are kept to explain the plan. `trip_of` has each request's position in `shared`, or
+  // else `no_trip`.
   service: Service,
-  requests: List<Request>,
-  trip_of: List<Size?>,
+  requests: List<request.Packed>,
+  trip_of: List<u32>,
 }
+
+const no_trip: u32 = 0xffff_ffff
 
 // What became of a pair of requests.
 pub type Verdict =
@@ -75,52 +79,70 @@ Verdict is Shown {
 
 // Pairs up a batch of requests, the greatest saving first, and sends the rest alone.
 pub fn plan(service: Service, requests: [Request]) -> Plan {
-  claim result.service == service and result.requests == requests
+  claim result.service == service and result.requests.size == requests.size
+  claim every index in 0..requests.size { result.requests[index].unpacked() == requests[index] }
   claim every offer in result.shared { promises.is_rideable(service, requests, offer) }
   claim every offer in result.shared { promises.is_fairly_priced(service, requests, offer) }
   claim every offer in result.solo { promises.is_direct_ride(service, requests, offer) }
 
-  var shared = List<Trip>(), solo = List<SoloTrip>(), too_large = List<Size>()
-  var trip_of = List<Size?>.filled(requests.size, none)
-  for index, partner in choose.partners(service, requests) {
-    if partner is some(other) {
-      if other == index { panic("the search paired a request with itself") }
-      if other < index { continue }  // Its trip was made at the earlier request.
-
-      trip_of[index] = shared.size
-      trip_of[other] = shared.size
-
-      // The search only says who goes together. The trip comes from the proved code.
-      shared.push(trip.shared(service, requests, index, other) catch _ {
-        panic("the search chose a pair that can't share")
-      })
-    } else if trip.solo(service, requests, index) is some(alone) {
-      solo.push(alone)
+  partner_of = choose.partners(service, requests)
+  var leaders = List.filled(requests.size, u32(0)), trips = 0
+  var solo = List<SoloTrip>(), too_large = List<Size>()
+  var trip_of = List.filled(requests.size, no_trip)
+  for index, partner in partner_of {
+    if partner == index {
+      if trip.solo(service, requests, index) is some(alone) {
+        solo.push(alone)
+      } else {
+        too_large.push(index)
+      }
     } else {
-      too_large.push(index)
+      leaders[trips] = u32(index)
+      trips += Int(index < partner)
     }
   }
 
-  Plan { shared, solo, too_large, service, requests, trip_of }
+  for at, leader in leaders[..trips] {
+    (trip_of[leader], trip_of[partner_of[leader]]) = (u32(at), u32(at))
+  }
+
+  // The search only says who goes together. The trip comes from the proved code.
+  shared = parallel.filled_by(trips, at => {
+    if at + 8 < trips { requests.prefetch(partner_of[leaders[at + 8]]) }
+    trip.shared(service, requests, leaders[at], partner_of[leaders[at]]) catch _ {
+      panic("the search chose a pair that can't share")
+    }
+  })
+
+  Plan { shared, solo, too_large, service, requests: requests.map(request.Packed.new), trip_of }
 }
 
 // Returns the shared trip that a request of the batch is on, or none if it has no partner.
-pub fn Plan.trip_for(self, index: Size) -> read Trip? { @shared[try @trip_of[index]] }
+pub fn Plan.trip_for(self, index: Size) -> read Trip? {
+  // Callers tend to go through a batch in order, and a trip is too large to be in the cache.
+  if @trip_of.get(index + 8) is some(soon) { @shared.prefetch(soon) }
+  at = @trip_of[index]
+  if at == no_trip { none } else { @shared[at] }
+}
 
 // Says why two different requests of the batch don't share a trip, unless they do. In a refusal,
 // rider A is `a` and rider B is `b`.
 pub fn Plan.explain(self, a: Size, b: Size) -> Verdict {
   require a < @requests.size, b < @requests.size, a != b
-  claim (result is :refused(_)) != promises.could_share(@service, @requests[a], @requests[b])
+  claim (result is :refused(_))
+    != promises.could_share(@service, @requests[a].unpacked(), @requests[b].unpacked())
 
-  possible = trip.shared(@service, @requests, a, b) catch refusal { return :refused(refusal) }
-  if @trip_of[a] is not none and @trip_of[a] == @trip_of[b] { return :paired }
+  (request_a, request_b) = (@requests[a].unpacked(), @requests[b].unpacked())
+  best = pair.best_route(@service, request_a, request_b) catch refusal { return :refused(refusal) }
+  would_save = pair.seconds_saved(@service, request_a, request_b, best)
+  if would_save <= 0 { return :refused(:saves_nothing(-would_save)) }
+  if @trip_of[a] != no_trip and @trip_of[a] == @trip_of[b] { return :paired }
 
   rival = [a, b].filter_map(index => @pair_for(index)).max_by(taken => taken.seconds_saved) else {
     panic("the search left two requests alone that could share")
   }
 
-  :outranked(Outranked { would_save: possible.seconds_saved, rival })
+  :outranked(Outranked { would_save, rival })
 }
 
 fn Plan.pair_for(self, index: Size) -> Pair? {

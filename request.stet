@@ -93,3 +93,46 @@ pub fn Service.travel_time(self, from: Point, to: Point) -> Int {
 pub fn Service.direct_time(self, request: Request) -> Int {
   @travel_time(request.pickup, request.dropoff)
 }
+
+// A Request in 24 bytes, where its Ints take 64.
+pub type Packed {
+  pickup_x: Coordinate16,
+  pickup_y: Coordinate16,
+  dropoff_x: Coordinate16,
+  dropoff_y: Coordinate16,
+  seats: Seats32,
+  earliest: Time32,
+  latest: Time32,
+  max_detour: Detour32,
+} where earliest <= latest
+
+type Coordinate16 = i16 where -30_000 <= it <= 30_000
+type Seats32 = u32 where 1 <= it <= 1_000_000_000
+type Time32 = u32 where it <= 4_000_000_000
+type Detour32 = u32 where it <= 100_000_000
+
+pub fn Packed.new(request: Request) -> Packed {
+  claim result.unpacked() == request
+
+  Packed {
+    pickup_x: i16(request.pickup.x),
+    pickup_y: i16(request.pickup.y),
+    dropoff_x: i16(request.dropoff.x),
+    dropoff_y: i16(request.dropoff.y),
+    seats: u32(request.seats),
+    earliest: u32(request.earliest),
+    latest: u32(request.latest),
+    max_detour: u32(request.max_detour),
+  }
+}
+
+pub inline fn Packed.unpacked(self) -> Request {
+  Request {
+    pickup: Point { x: @pickup_x, y: @pickup_y },
+    dropoff: Point { x: @dropoff_x, y: @dropoff_y },
+    seats: @seats,
+    earliest: @earliest,
+    latest: @latest,
+    max_detour: @max_detour,
+  }
+}

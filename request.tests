@@ -24,3 +24,7 @@ test "a number that's out of range is refused by name" {
   expect Request.new((0, 0), (0, 0), (0, 0), each(-1, 100_000_001)) fails :max_detour
   expect Request.new((0, 0), (0, 0), (0, 0), 0, seats: 0) fails :seats
 }
+
+test "packing a request loses nothing" (asked: Request) {
+  expect Packed.new(asked).unpacked() == asked
+}

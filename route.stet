@@ -28,7 +28,7 @@ pub data Breach { order: Order, rider: Rider, limit: Limit, excess: Int }
 pub type Attempt = kept(Route) | broken(Breach)
 
 // Finds times that keep both passengers' windows and detour limits, with the stops in this order.
-pub fn attempt(service: Service, a: Request, b: Request, order: Order) -> Attempt {
+pub inline fn attempt(service: Service, a: Request, b: Request, order: Order) -> Attempt {
   claim if result is :kept(route) {
     route.order == order
       and route.blocks == promises.route_blocks(a, b, order)
