@@ -84,46 +84,58 @@ fn by_length<N: Width>(all: Tree<N>, from: Size, to: Size) -> List<u32> {
 fn Worker.is_done(self) -> Bool { @starts.is_empty() and @chain.is_empty() }
 
 fn Worker.take_turn(edit self, all: Tree<N>, news: [Match], searches: Size) {
-  @matches.clear()
   for found in news {
     @waiting.remove(found.one)
     @waiting.remove(found.other)
   }
 
+  @waiting.tighten_groups()
+
+  // Workers lie side by side in memory, and would slow each other down by editing these in place.
+  var starts = @starts.take(), chain = @chain.take(), matches = @matches.take()
+  matches.clear()
+
   // A link is only known to be the best while all before it stand.
-  if @chain.find_where(link => not @waiting.has(link.slot)) is some(gone) { @chain.truncate(gone) }
+  if chain.find_where(link => not @waiting.has(link.slot)) is some(gone) { chain.truncate(gone) }
 
   for _ in 0..searches {
-    while @chain.is_empty() {
-      start = @starts.pop() else return
+    while chain.is_empty() and starts.pop() is some(start) {
       if @waiting.has(start) {
-        @chain.push(Candidate { saved: 0, index: all.index(start), slot: start })
+        chain.push(Candidate { saved: 0, index: all.index(start), slot: start })
       }
     }
 
-    @advance(all)
+    if chain.is_empty() { break }
+    if advance(all, edit @waiting, edit chain) is some(found) { matches.push(found) }
   }
+
+  (@starts, @chain, @matches) = (starts, chain, matches)
 }
 
 // Adds a link to the chain, or settles its end. Each link beats the one before it, and best_partner
 // breaks ties the same way from both ends of a pair, so the chain can't run in a circle.
-inline fn Worker.advance(edit self, all: Tree<N>) {
-  tip = @chain[@chain.size - 1]
+inline fn advance<N: Width>(
+  all: Tree<N>,
+  edit waiting: Pool<N>,
+  edit chain: List<Candidate<N>>,
+) -> Match? {
+  tip = chain[chain.size - 1]
 
   // The chain's first request has only itself to fall back on, which any saving beats.
-  rival = if @chain.get(@chain.size - 2) is some(before) {
+  rival = if chain.get(chain.size - 2) is some(before) {
     Candidate { ..before, saved: tip.saved }
   } else {
     Candidate { saved: N.one, index: pool.no_index, slot: tip.slot }
   }
 
-  best = @waiting.best_partner(all, tip.slot, rival)
+  best = waiting.best_partner(all, tip.slot, rival)
   if best.slot == rival.slot {
-    @chain.truncate(max(@chain.size - 2, 0))
-    @waiting.remove(tip.slot)
-    @waiting.remove(best.slot)
-    @matches.push(Match { one: tip.slot, other: best.slot })
+    chain.truncate(max(chain.size - 2, 0))
+    waiting.remove(tip.slot)
+    waiting.remove(best.slot)
+    Match { one: tip.slot, other: best.slot }
   } else {
-    @chain.push(best)
+    chain.push(best)
+    none
   }
 }

@@ -6,7 +6,7 @@
 import masks
 import parallel
 import sorted/numbers
-import ./lanes { Frame, Lane, Width, per_block }
+import ./lanes { Frame, Lane, Width, each_bit, per_block }
 import ./layout
 import ./request { Request, Service }
 import ./tree { Tree }
@@ -152,14 +152,6 @@ inline fn gather<N: Width>(all: Tree<N>, hits: [Hit<N>], edit row: [u64]) {
       row[at] = (u64(indexes[k]) << 32) | u64(u32.wrap(hit.saved[k].int()))
       at += 1
     })
-  }
-}
-
-inline fn each_bit(mask: u32, visit: fn(masks.Lane32)) {
-  var left = mask
-  while left != 0 {
-    visit(left.trailing_zeros())
-    left &= left - 1
   }
 }
 

@@ -271,3 +271,11 @@ pub inline fn Block.savings(self, one: Lane<N>, spare_seats: N) -> [N; per_block
   for k in 0..per_block { saved[k] = saving(one, @get(k), spare_seats) }
   saved
 }
+
+pub inline fn each_bit(mask: u32, visit: fn(masks.Lane32)) {
+  var left = mask
+  while left != 0 {
+    visit(left.trailing_zeros())
+    left &= left - 1
+  }
+}

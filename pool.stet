@@ -1,6 +1,5 @@
 // The search for a request's best partner, among those that are still waiting for one.
 
-import hint
 import masks
 import cpu/simd512
 import ./bounds { Bounds }
@@ -14,10 +13,28 @@ pub type Pool<N: Width> {
   // These start as the tree's, and are tightened as requests leave.
   on_blocks: List<Bounds<N>>,
   on_groups: List<Bounds<N>>,
+
+  // A bit for each group whose blocks' bounds have changed since its own was worked out.
+  loose_groups: List<u32>,
+
+  // Space for a search to work in.
+  queue: [Queued; queue_size],
+  hits: [Hit<N>; queue_size + per_block],
 }
 
-// A bit for each of a block's requests that's waiting, and for each that its bound covers.
-data Members { waiting: u32, bounded: u32 }
+// A bit for each of a block's requests that's waiting. Its bound is due to be tightened once there
+// are only `loose_at` of them.
+data Members { waiting: u32, loose_at: i32 }
+
+// The blocks of a group that are still to be tried.
+data Queued { group: u32, blocks: u32 }
+
+// A block with a bit in `lanes` for each request that's at least as good as the best so far.
+data Hit<N> { saved: [N; per_block], block: u32, lanes: u32 }
+
+// A search tries the blocks that it has queued once there are this many. Until then it queues
+// more, against a best saving that may be out of date.
+const queue_size = 12
 
 // Comes after every request of a batch.
 pub const no_index: u32 = 0xffff_ffff
@@ -25,13 +42,19 @@ pub const no_index: u32 = 0xffff_ffff
 // A possible partner, and the blocks that it saves.
 pub data Candidate<N> { saved: N, index: u32, slot: u32 }
 
-pub fn Pool.new(all: Tree<N>) -> Pool<N> {
-  blocks = List.filled_by(all.blocks.size, block => {
-    in_use = tree.lanes_in_use(all.size, block)
-    Members { waiting: in_use, bounded: in_use }
-  })
+inline fn members(waiting: u32) -> Members {
+  Members { waiting, loose_at: if waiting == 0 { -1 } else { i32(waiting.count_ones() * 7 / 8) } }
+}
 
-  Pool { blocks, on_blocks: all.on_blocks, on_groups: all.on_groups }
+pub fn Pool.new(all: Tree<N>) -> Pool<N> {
+  Pool {
+    blocks: List.filled_by(all.blocks.size, block => members(tree.lanes_in_use(all.size, block))),
+    on_blocks: all.on_blocks,
+    on_groups: all.on_groups,
+    loose_groups: List.filled(all.on_groups.size, 0),
+    queue: [Queued { group: 0, blocks: 0 }; queue_size],
+    hits: [Hit { saved: [N.infeasible; per_block], block: 0, lanes: 0 }; queue_size + per_block],
+  }
 }
 
 inline fn bit(slot: Size) -> u32 { u32(1) << (slot % per_block) }
@@ -42,22 +65,30 @@ pub inline fn Pool.has(self, slot: Size) -> Bool {
 
 pub inline fn Pool.remove(edit self, slot: Size) { @blocks[slot / per_block].waiting &= ~bit(slot) }
 
-simd fn Pool.tighten(edit self, all: Tree<N>, block: Size) {
-  hint.no_inline()
+simd fn Pool.tighten_block(edit self, all: Tree<N>, block: Size) {
   simd512.enable()
   (group, waiting) = (block / per_block, @blocks[block].waiting)
-  @blocks[block].bounded = waiting
-  edit on_blocks = @on_blocks[group]
+  @blocks[block] = members(waiting)
+  @loose_groups[group / per_block] |= bit(group)
   if waiting == 0 {
-    on_blocks.clear(block % per_block)
+    @on_blocks[group].clear(block % per_block)
   } else {
-    on_blocks.set(block % per_block, bounds.around_block(all.blocks[block], waiting))
+    @on_blocks[group].set(block % per_block, bounds.around_block(all.blocks[block], waiting))
   }
+}
 
-  if on_blocks.occupied == 0 {
-    @on_groups[group / per_block].clear(group % per_block)
-  } else {
-    @on_groups[group / per_block].set(group % per_block, on_blocks.joined())
+// Searches are faster if this is called from time to time.
+pub simd fn Pool.tighten_groups(edit self) {
+  simd512.enable()
+  for top in 0..@on_groups.size {
+    lanes.each_bit(replace(edit @loose_groups[top], 0), k => {
+      group = @on_blocks[top * per_block + k]
+      if group.occupied == 0 {
+        @on_groups[top].clear(k)
+      } else {
+        @on_groups[top].set(k, group.joined())
+      }
+    })
   }
 }
 
@@ -70,59 +101,89 @@ pub simd fn Pool.best_partner(
   rival: Candidate<N>,
 ) -> Candidate<N> {
   one = all.lane(slot)
-  var best = rival
-  home = slot / per_block / per_block
-  @search_group(all, one, slot, home, edit best)
-  for top in 0..@on_groups.size {
-    hopes = @on_groups[top].most_saved(one)
-    var left = @on_groups[top].occupied & ~(if top == home / per_block { bit(home) } else { 0 })
-    while take_best(hopes, edit left, best.saved) is some(k) {
-      @search_group(all, one, slot, top * per_block + k, edit best)
-    }
+  var best = rival, loose: Int = -1, groups = 0, blocks = 0
+  @remove(slot)
+  @remove(rival.slot)
+  if rival.index == no_index {
+    @queue[0] = Queued { group: u32(slot / per_block / per_block), blocks: bit(slot / per_block) }
+    @try_queued(all, one, 1, edit best, edit loose)
   }
 
-  best
-}
-
-inline fn take_best<N: Width>(hopes: [N; per_block], edit left: u32, least: N) -> Size? {
-  left &= masks.bitmask_x32(k => hopes[k] >= least)
-  if left == 0 { return none }
-  at = masks.first_set_bit(left)
-  left &= ~bit(at)
-  at
-}
-
-inline fn Pool.search_group(
-  edit self,
-  all: Tree<N>,
-  one: Lane<N>,
-  slot: Size,
-  group: Size,
-  edit best: Candidate<N>,
-) {
-  hopes = @on_blocks[group].most_saved(one)
-  var left = @on_blocks[group].occupied
-  while take_best(hopes, edit left, best.saved) is some(at) {
-    block = group * per_block + at
-    members = @blocks[block]
-    others = members.waiting & ~(if block == slot / per_block { bit(slot) } else { 0 })
-    saved = all.blocks[block].savings(one, all.spare_seats(one))
-    found = others & masks.bitmask_x32(k => saved[k] >= best.saved)
-    if found != 0 {
-      most = bounds.greatest(found, k => saved[k])
-      var tied = u64(found & masks.bitmask_x32(k => saved[k] == most))
-      if most > best.saved { best = Candidate { saved: most, index: no_index, slot: 0 } }
-
-      while tied != 0 {
-        other = block * per_block + masks.first_set_bit(tied)
-        if all.index(other) < best.index {
-          (best.index, best.slot) = (all.index(other), u32(other))
-        }
-
-        tied = masks.clear_first_set_bit(tied)
+  home = slot / per_block / per_block
+  var top = home / per_block
+  for _ in 0..@on_groups.size {
+    group_hopes = @on_groups[top].most_saved(one)
+    var left = (@on_groups[top].occupied
+      & masks.bitmask_x32(k => group_hopes[k] >= best.saved)).rotate_right(home % per_block)
+    while left != 0 {
+      group = top * per_block + (left.trailing_zeros() + home) % per_block
+      left &= left - 1
+      hopes = @on_blocks[group].most_saved(one)
+      hopeful = @on_blocks[group].occupied & masks.bitmask_x32(k => hopes[k] >= best.saved)
+      @queue[groups] = Queued { group: u32(group), blocks: hopeful }
+      groups += Int(hopeful != 0)
+      blocks += hopeful.count_ones()
+      if blocks >= queue_size {
+        @try_queued(all, one, blocks, edit best, edit loose)
+        (groups, blocks) = (0, 0)
+        left &= masks.bitmask_x32(k => group_hopes[k] >= best.saved).rotate_right(home % per_block)
       }
     }
 
-    if members.waiting.count_ones() * 8 <= members.bounded.count_ones() * 7 { @tighten(all, block) }
+    top = if top + 1 == @on_groups.size { 0 } else { top + 1 }
   }
+
+  @try_queued(all, one, blocks, edit best, edit loose)
+  @blocks[slot / per_block].waiting |= bit(slot)
+  @blocks[rival.slot / per_block].waiting |= bit(rival.slot)
+  if loose >= 0 { @tighten_block(all, loose) }
+  best
+}
+
+inline fn Pool.try_queued(
+  edit self,
+  all: Tree<N>,
+  one: Lane<N>,
+  blocks: Size,
+  edit best: Candidate<N>,
+  edit loose: Int,
+) {
+  var at = 0, hits = 0, tops = [N.infeasible; per_block]
+  spare_seats = all.spare_seats(one)
+  for _ in 0..blocks {
+    Queued { group, blocks: left } = @queue[at]
+    block = Int(group) * per_block + left.trailing_zeros()
+    rest = left & (left - 1)
+    @queue[at].blocks = rest
+    at += Int(rest == 0)
+
+    Members { waiting, loose_at } = @blocks[block]
+    loose = if waiting.count_ones() <= loose_at { block } else { loose }
+    saved = all.blocks[block].savings(one, spare_seats)
+    good = waiting & masks.bitmask_x32(k => saved[k] >= best.saved)
+    for k in 0..per_block {
+      tops[k] = if (waiting >> k) & 1 == 1 { max(tops[k], saved[k]) } else { tops[k] }
+    }
+
+    @hits[hits] = Hit { saved, block: u32(block), lanes: good }
+    hits += Int(good != 0)
+  }
+
+  if hits == 0 { return }
+  var most = N.infeasible
+  for k in 0..per_block { most = max(most, tops[k]) }
+  var first = if most > best.saved {
+    u64.max_value()
+  } else {
+    (u64(best.index) << 32) | u64(best.slot)
+  }
+
+  for hit in @hits[..hits] {
+    lanes.each_bit(hit.lanes & masks.bitmask_x32(k => hit.saved[k] == most), k => {
+      other = Int(hit.block) * per_block + k
+      first = min(first, (u64(all.index(other)) << 32) | u64(other))
+    })
+  }
+
+  best = Candidate { saved: most, index: u32(first >> 32), slot: u32.wrap(first) }
 }
