@@ -19,7 +19,8 @@ import ./tree { Tree }
 
 // Returns the partner of each request, or its own index if it's left alone.
 pub fn partners(service: Service, requests: [Request]) -> List<u32> {
-  partners_by(Team { workers: layout.shares(requests.size), turn: 128 }, service, requests)
+  workers = if layout.is_large(requests.size) { 4 } else { 1 }
+  partners_by(Team { workers, turn: 128 }, service, requests)
 }
 
 // A turn is the number of searches that a worker makes before it hears from the others.
@@ -62,6 +63,7 @@ fn choose<N: Width>(team: Team, frame: Frame, requests: [Request]) -> List<u32> 
     workers.parallel_each((_, edit worker) => worker.take_turn(all, settled[heard..], team.turn))
     heard = settled.size
     for worker in workers { settled.extend(worker.matches) }
+    rebalance(edit workers, team.turn)
   }
 
   var partner_of = List.filled(requests.size, u32(0))
@@ -81,6 +83,18 @@ fn by_length<N: Width>(all: Tree<N>, from: Size, to: Size) -> List<u32> {
   slots
 }
 
+// Gives a worker that has run out half of another's share.
+fn rebalance<N: Width>(edit workers: [Worker<N>], turn: Size) {
+  idle = workers.find_where(worker => worker.starts.is_empty()) else return
+  busiest = workers.find_max_by(worker => worker.starts.size) else return
+  if workers[busiest].starts.size <= 4 * turn { return }
+
+  left = workers[busiest].starts.filter(slot => workers[busiest].waiting.has(slot))
+  middle = left.sum(slot => Int(slot)) / max(left.size, 1)
+  workers[busiest].starts = left.filter(slot => slot <= middle)
+  workers[idle].starts = left.filter(slot => slot > middle)
+}
+
 fn Worker.is_done(self) -> Bool { @starts.is_empty() and @chain.is_empty() }
 
 fn Worker.take_turn(edit self, all: Tree<N>, news: [Match], searches: Size) {
@@ -89,7 +103,7 @@ fn Worker.take_turn(edit self, all: Tree<N>, news: [Match], searches: Size) {
     @waiting.remove(found.other)
   }
 
-  @waiting.tighten_groups()
+  @waiting.tighten(all)
 
   // Workers lie side by side in memory, and would slow each other down by editing these in place.
   var starts = @starts.take(), chain = @chain.take(), matches = @matches.take()

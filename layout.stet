@@ -8,49 +8,30 @@ import parallel
 import ./lanes { Frame, per_block }
 import ./request { Request }
 
-const axes = 7
-const heading_axis = 6
+const axes = 6
 const most_parts = 4
 const sample_size = 16
 const buckets = 64
-const full_turn = buckets
 
-// A request's pickup, drop-off, length, time and heading.
+// A request's pickup, drop-off, length and time.
 type Keys = [u32; axes]
 
 inline fn keys_of(frame: Frame, request: Request) -> Keys {
   (from, to) = (frame.place(request.pickup), frame.place(request.dropoff))
   length = request.pickup.blocks_to(request.dropoff)
   time = (request.earliest + min(request.latest, frame.start + frame.horizon)) / 2 - frame.start
-  [
-    u32(from.u),
-    u32(from.v),
-    u32(to.u),
-    u32(to.v),
-    u32(length),
-    u32(time),
-    u32(heading(request, length)),
-  ]
+  [u32(from.u), u32(from.v), u32(to.u), u32(to.v), u32(length), u32(time)]
 }
 
-// The direction of a ride, from 0 to a full turn.
-inline fn heading(request: Request, length: Int) -> Int {
-  half_turn = full_turn / 2
-  eastward = (length + request.dropoff.x - request.pickup.x) * half_turn / (2 * length + 1)
-  if request.dropoff.y < request.pickup.y { half_turn + eastward } else { half_turn - 1 - eastward }
-}
-
-// How many threads a batch is worth dividing among.
-pub fn shares(size: Size) -> Size {
-  if size <= 1024 { 1 } else { most_parts }
-}
+// Whether a batch is large enough for threads to pay.
+pub fn is_large(size: Size) -> Bool { size > 1024 }
 
 // How much it matters that a block's requests are alike in each way, next to their drop-offs.
 pub data Priorities { pickup: F32, length: F32, time: F32 }
 
 // These were found by trial. What a pair saves depends on both ends and its length, but whether
 // it's feasible depends most on where and when it's picked up.
-pub const for_choosing = Priorities { pickup: 1.0, length: 1.4, time: 0.7 }
+pub const for_choosing = Priorities { pickup: 1.4, length: 1.4, time: 0.5 }
 pub const for_listing = Priorities { pickup: 2.5, length: 0.5, time: 1.5 }
 
 // Returns each position in the batch once.
@@ -58,44 +39,37 @@ pub fn arrange(frame: Frame, requests: [Request], priorities: Priorities) -> Lis
   var order = List.filled_by(requests.size, index => u32(index))
   if requests.size <= per_block { return order }
 
-  keys = parallel.map(requests, request => keys_of(frame, request))
-  Priorities { pickup, length, time } = priorities
-  weights: [F32; axes] = [
-    pickup,
-    pickup,
-    1.0,
-    1.0,
-    length,
-    time / F32(frame.service.seconds_per_block),
-    0.0,
-  ]
-  var spare = List.filled(order.size, Sorting { index: 0, bucket: 0 })
-  if shares(order.size) == 1 {
-    divide(keys, weights, edit order, edit spare)
-    return order
+  keys = if is_large(order.size) {
+    parallel.map(requests, request => keys_of(frame, request))
+  } else {
+    requests.map(request => keys_of(frame, request))
   }
 
-  // Partners head the same way, so a thread whose share is a range of headings seldom strays from
-  // it.
-  all_round = Extent { axis: heading_axis, low: 0, high: full_turn - 1 }
-  sort_roughly(keys, all_round, edit order, edit spare)
-  parallel.parts(edit order, cuts(order.size), (_, edit part) => {
-    var own_spare = List.filled(part.size, Sorting { index: 0, bucket: 0 })
-    divide(keys, weights, edit part, edit own_spare)
-  })
-
+  Priorities { pickup, length, time } = priorities
+  per_second = time / F32(frame.service.seconds_per_block)
+  divide_with_room(keys, [pickup, pickup, 1.0, 1.0, length, per_second], edit order)
   order
 }
 
 data Sorting { index: u32, bucket: u32 }
 
+fn divide_with_room(keys: [Keys], weights: [F32; axes], edit order: [u32]) {
+  var spare = List.filled(order.size, Sorting { index: 0, bucket: 0 })
+  divide(keys, weights, edit order, edit spare)
+}
+
+// allow(may-not-terminate): each part is smaller than what it was cut from, by about four times.
 fn divide(keys: [Keys], weights: [F32; axes], edit order: [u32], edit spare: [Sorting]) {
   if order.size <= per_block { return }
 
   sort_roughly(keys, widest_axis(keys, weights, order), edit order, edit spare[..order.size])
   ends = cuts(order.size)
-  for part in 0..most_parts {
-    divide(keys, weights, edit order[ends[part]..ends[part + 1]], edit spare)
+  if order.size > 8 * per_block * per_block {
+    parallel.parts(edit order, ends, (_, edit part) => divide_with_room(keys, weights, edit part))
+  } else {
+    for k in 0..most_parts {
+      divide(keys, weights, edit order[ends[k]..ends[k + 1]], edit spare)
+    }
   }
 }
 

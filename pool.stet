@@ -3,28 +3,28 @@
 import masks
 import cpu/simd512
 import ./bounds { Bounds }
-import ./lanes { Lane, Width, per_block }
+import ./lanes { Lane, Width, each_bit, per_block }
 import ./tree { Tree }
 
 // The requests of a Tree that are still looking for a partner.
 pub type Pool<N: Width> {
-  blocks: List<Members>,
+  // For each block, a bit for each request that's waiting.
+  waiting: List<u32>,
+
+  // A block's bound is due to be tightened once it has fewer requests than this.
+  loose_below: List<u32>,
 
   // These start as the tree's, and are tightened as requests leave.
   on_blocks: List<Bounds<N>>,
   on_groups: List<Bounds<N>>,
 
-  // A bit for each group whose blocks' bounds have changed since its own was worked out.
-  loose_groups: List<u32>,
+  // A bit for each group that has been searched since the bounds were last tightened.
+  searched: List<u32>,
 
   // Space for a search to work in.
   queue: [Queued; queue_size],
   hits: [Hit<N>; queue_size + per_block],
 }
-
-// A bit for each of a block's requests that's waiting. Its bound is due to be tightened once there
-// are only `loose_at` of them.
-data Members { waiting: u32, loose_at: i32 }
 
 // The blocks of a group that are still to be tried.
 data Queued { group: u32, blocks: u32 }
@@ -42,16 +42,15 @@ pub const no_index: u32 = 0xffff_ffff
 // A possible partner, and the blocks that it saves.
 pub data Candidate<N> { saved: N, index: u32, slot: u32 }
 
-inline fn members(waiting: u32) -> Members {
-  Members { waiting, loose_at: if waiting == 0 { -1 } else { i32(waiting.count_ones() * 7 / 8) } }
-}
-
 pub fn Pool.new(all: Tree<N>) -> Pool<N> {
+  var waiting = List.filled_by(all.blocks.size, block => tree.lanes_in_use(all.size, block))
+  waiting.grow_to(all.on_blocks.size * per_block, 0)
   Pool {
-    blocks: List.filled_by(all.blocks.size, block => members(tree.lanes_in_use(all.size, block))),
+    loose_below: waiting.map(threshold),
+    waiting,
     on_blocks: all.on_blocks,
     on_groups: all.on_groups,
-    loose_groups: List.filled(all.on_groups.size, 0),
+    searched: List.filled(all.on_groups.size, 0),
     queue: [Queued { group: 0, blocks: 0 }; queue_size],
     hits: [Hit { saved: [N.infeasible; per_block], block: 0, lanes: 0 }; queue_size + per_block],
   }
@@ -59,34 +58,40 @@ pub fn Pool.new(all: Tree<N>) -> Pool<N> {
 
 inline fn bit(slot: Size) -> u32 { u32(1) << (slot % per_block) }
 
-pub inline fn Pool.has(self, slot: Size) -> Bool {
-  @blocks[slot / per_block].waiting & bit(slot) != 0
-}
+pub inline fn Pool.has(self, slot: Size) -> Bool { @waiting[slot / per_block] & bit(slot) != 0 }
 
-pub inline fn Pool.remove(edit self, slot: Size) { @blocks[slot / per_block].waiting &= ~bit(slot) }
+pub inline fn Pool.remove(edit self, slot: Size) { @waiting[slot / per_block] &= ~bit(slot) }
 
-simd fn Pool.tighten_block(edit self, all: Tree<N>, block: Size) {
-  simd512.enable()
-  (group, waiting) = (block / per_block, @blocks[block].waiting)
-  @blocks[block] = members(waiting)
-  @loose_groups[group / per_block] |= bit(group)
-  if waiting == 0 {
-    @on_blocks[group].clear(block % per_block)
-  } else {
-    @on_blocks[group].set(block % per_block, bounds.around_block(all.blocks[block], waiting))
-  }
-}
+// Bounds are worked out again when an eighth of their requests have gone.
+fn threshold(waiting: u32) -> u32 { u32((waiting.count_ones() * 7 + 8) / 8 * Int(waiting != 0)) }
 
-// Searches are faster if this is called from time to time.
-pub simd fn Pool.tighten_groups(edit self) {
+// Shrinks the bounds that searches have been using to the requests that are left. It changes no
+// answer, but searches slow down unless it's called from time to time.
+pub simd fn Pool.tighten(edit self, all: Tree<N>) {
   simd512.enable()
   for top in 0..@on_groups.size {
-    lanes.each_bit(replace(edit @loose_groups[top], 0), k => {
-      group = @on_blocks[top * per_block + k]
-      if group.occupied == 0 {
-        @on_groups[top].clear(k)
+    each_bit(replace(edit @searched[top], 0), at => {
+      group = top * per_block + at
+      waiting = @waiting.chunk(group, per_block)
+      edit loose_below = @loose_below.chunk(group, per_block)
+      loose = masks.bitmask_x32(k => u32(waiting[k].count_ones()) < loose_below[k])
+      if loose == 0 { return }
+
+      edit on_blocks = @on_blocks[group]
+      each_bit(loose, k => all.blocks.prefetch(group * per_block + k))
+      each_bit(loose, k => {
+        loose_below[k] = threshold(waiting[k])
+        if waiting[k] == 0 {
+          on_blocks.clear(k)
+        } else {
+          on_blocks.set(k, bounds.around_block(all.blocks[group * per_block + k], waiting[k]))
+        }
+      })
+
+      if on_blocks.occupied == 0 {
+        @on_groups[top].clear(at)
       } else {
-        @on_groups[top].set(k, group.joined())
+        @on_groups[top].set(at, on_blocks.joined())
       }
     })
   }
@@ -101,12 +106,12 @@ pub simd fn Pool.best_partner(
   rival: Candidate<N>,
 ) -> Candidate<N> {
   one = all.lane(slot)
-  var best = rival, loose: Int = -1, groups = 0, blocks = 0
+  var best = rival, groups = 0, blocks = 0
   @remove(slot)
   @remove(rival.slot)
   if rival.index == no_index {
     @queue[0] = Queued { group: u32(slot / per_block / per_block), blocks: bit(slot / per_block) }
-    @try_queued(all, one, 1, edit best, edit loose)
+    @try_queued(all, one, 1, edit best)
   }
 
   home = slot / per_block / per_block
@@ -118,13 +123,14 @@ pub simd fn Pool.best_partner(
     while left != 0 {
       group = top * per_block + (left.trailing_zeros() + home) % per_block
       left &= left - 1
+      @searched[top] |= bit(group)
       hopes = @on_blocks[group].most_saved(one)
       hopeful = @on_blocks[group].occupied & masks.bitmask_x32(k => hopes[k] >= best.saved)
       @queue[groups] = Queued { group: u32(group), blocks: hopeful }
       groups += Int(hopeful != 0)
       blocks += hopeful.count_ones()
       if blocks >= queue_size {
-        @try_queued(all, one, blocks, edit best, edit loose)
+        @try_queued(all, one, blocks, edit best)
         (groups, blocks) = (0, 0)
         left &= masks.bitmask_x32(k => group_hopes[k] >= best.saved).rotate_right(home % per_block)
       }
@@ -133,10 +139,9 @@ pub simd fn Pool.best_partner(
     top = if top + 1 == @on_groups.size { 0 } else { top + 1 }
   }
 
-  @try_queued(all, one, blocks, edit best, edit loose)
-  @blocks[slot / per_block].waiting |= bit(slot)
-  @blocks[rival.slot / per_block].waiting |= bit(rival.slot)
-  if loose >= 0 { @tighten_block(all, loose) }
+  @try_queued(all, one, blocks, edit best)
+  @waiting[slot / per_block] |= bit(slot)
+  @waiting[rival.slot / per_block] |= bit(rival.slot)
   best
 }
 
@@ -146,7 +151,6 @@ inline fn Pool.try_queued(
   one: Lane<N>,
   blocks: Size,
   edit best: Candidate<N>,
-  edit loose: Int,
 ) {
   var at = 0, hits = 0, tops = [N.infeasible; per_block]
   spare_seats = all.spare_seats(one)
@@ -157,8 +161,7 @@ inline fn Pool.try_queued(
     @queue[at].blocks = rest
     at += Int(rest == 0)
 
-    Members { waiting, loose_at } = @blocks[block]
-    loose = if waiting.count_ones() <= loose_at { block } else { loose }
+    waiting = @waiting[block]
     saved = all.blocks[block].savings(one, spare_seats)
     good = waiting & masks.bitmask_x32(k => saved[k] >= best.saved)
     for k in 0..per_block {
@@ -179,7 +182,7 @@ inline fn Pool.try_queued(
   }
 
   for hit in @hits[..hits] {
-    lanes.each_bit(hit.lanes & masks.bitmask_x32(k => hit.saved[k] == most), k => {
+    each_bit(hit.lanes & masks.bitmask_x32(k => hit.saved[k] == most), k => {
       other = Int(hit.block) * per_block + k
       first = min(first, (u64(all.index(other)) << 32) | u64(other))
     })
