@@ -158,8 +158,8 @@ pub inline fn Frame.place(self, point: Point) -> Place<Int> {
 }
 
 inline fn Frame.instant(self, time: Int) -> Instant<Int> {
-  (since, pace) = (min(time - @start, @horizon), @service.seconds_per_block)
-  Instant { ticks: since / pace - @middle_tick, seconds: since % pace }
+  (since, pace) = (u32(min(time - @start, @horizon)), u32(@service.seconds_per_block))
+  Instant { ticks: Int(since / pace) - @middle_tick, seconds: since % pace }
 }
 
 // A limit that no pair of the batch could reach, such as one that stands for no limit, is replaced
@@ -171,7 +171,7 @@ pub inline fn Frame.lane(self, request: Request) -> Lane<Int> {
     pickup: @place(request.pickup),
     dropoff: @place(request.dropoff),
     direct,
-    longest_ride: min(direct + request.max_detour / pace, 3 * @across),
+    longest_ride: min(direct + u32(request.max_detour) / u32(pace), 3 * @across),
     earliest: @instant(request.earliest),
     latest: @instant(request.latest),
     deadline: @instant(request.latest + direct * pace + request.max_detour),

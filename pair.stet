@@ -35,7 +35,7 @@ fn describe(breach: Breach) -> Text {
 }
 
 // Returns the shortest route that keeps every limit. Of routes that tie, it's the first in Order.
-pub fn best_route(service: Service, a: Request, b: Request) -> Route fails Refusal {
+pub inline fn best_route(service: Service, a: Request, b: Request) -> Route fails Refusal {
   claim if succeeds {
     a.seats + b.seats <= service.seats
       and promises.keeps_limits(service, a, b, result.order, result.a, result.b)
@@ -61,7 +61,7 @@ pub fn best_route(service: Service, a: Request, b: Request) -> Route fails Refus
       and abba is :broken(second)
       and baab is :broken(third)
       and baba is :broken(fourth) {
-    fail :breaks_limits([first, second, third, fourth])
+    fail :breaks_limits(copy [first, second, third, fourth][..])
   }
 
   :kept(best) = better(better(abab, abba), better(baab, baba)) else panic("an order was kept")

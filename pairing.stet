@@ -2,7 +2,6 @@
 
 pub module
 
-import parallel
 import ./choose
 import ./fare
 import ./pair
@@ -107,9 +106,11 @@ pub fn plan(service: Service, requests: [Request]) -> Plan {
   }
 
   // The search only says who goes together. The trip comes from the proved code.
-  shared = parallel.filled_by(trips, at => {
+  var shared = List.filled(trips, trip.blank)
+  shared.parallel_each((at, edit offer) => {
     if at + 8 < trips { requests.prefetch(partner_of[leaders[at + 8]]) }
-    trip.shared(service, requests, leaders[at], partner_of[leaders[at]]) catch _ {
+
+    offer = trip.shared(service, requests, leaders[at], partner_of[leaders[at]]) catch _ {
       panic("the search chose a pair that can't share")
     }
   })

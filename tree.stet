@@ -24,6 +24,7 @@ pub fn Tree.new(frame: Frame, requests: [Request], priorities: layout.Priorities
   var order = layout.arrange(frame, requests, priorities)
   blocks = parallel.filled_by(order.size.ceil_div(per_block), block => {
     members = order.chunk_up_to(block, per_block)
+    for index in members { requests.prefetch(index) }
     Block<N>.new(members.size, k => frame.lane(requests[members[k]]))
   })
 

@@ -23,6 +23,15 @@ pub data Trip {
   seconds_saved: Int,
 }
 
+// Holds a trip's place in a list until it's made.
+pub const blank = Trip {
+  stops: [Stop { request: 0, action: :pickup, place: Point { x: 0, y: 0 }, time: 0 }; 4],
+  fare_cents: 0,
+  a: Share { request: 0, cents: 0, solo_cents: 0 },
+  b: Share { request: 0, cents: 0, solo_cents: 0 },
+  seconds_saved: 0,
+}
+
 pub data SoloTrip { stops: [Stop; 2], fare_cents: Cents }
 
 // Returns the trip that two of a batch's requests would be offered together.
