@@ -16,7 +16,7 @@ pub data Pair { a: Size, b: Size, seconds_saved: Int }
 
 // Returns each feasible pair once, with a < b, in order of a and then b.
 pub fn feasible_pairs(service: Service, requests: [Request]) -> List<Pair> {
-  pairs_by(Wave { jobs: 16, rows_per_job: 64 }, service, requests)
+  pairs_by(Wave { jobs: 32, rows_per_job: 64 }, service, requests)
 }
 
 data Wave { jobs: Size where it > 0, rows_per_job: Size where it > 0 }
