@@ -15,6 +15,9 @@ pub data Bound<N> {
   earliest: N,
   latest: N,
   deadline: N,
+
+  // Roughly how early in the batch its first request is, which settles most ties.
+  rank: N,
 }
 
 // Thirty-two Bounds, with a vector for each number.
@@ -28,6 +31,7 @@ pub type Bounds<N: Width> {
   earliest: [N.Large; per_block],
   latest: [N.Large; per_block],
   deadline: [N.Large; per_block],
+  rank: [N.Small; per_block],
 }
 
 data Areas<N: Width> {
@@ -49,6 +53,7 @@ pub fn Bounds.new() -> Bounds<N> {
     earliest: large,
     latest: large,
     deadline: large,
+    rank: small,
   }
 }
 
@@ -73,6 +78,7 @@ inline fn Bounds.get(self, k: masks.Lane32) -> Bound<N> {
     earliest: N.from_large(@earliest[k]),
     latest: N.from_large(@latest[k]),
     deadline: N.from_large(@deadline[k]),
+    rank: N.from_small(@rank[k]),
   }
 }
 
@@ -85,13 +91,14 @@ pub inline fn Bounds.set(edit self, k: masks.Lane32, bound: Bound<N>) {
   @earliest[k] = N.large(bound.earliest.int())
   @latest[k] = N.large(bound.latest.int())
   @deadline[k] = N.large(bound.deadline.int())
+  @rank[k] = N.small(bound.rank.int())
 }
 
 pub inline fn Bounds.clear(edit self, k: masks.Lane32) { @occupied &= ~(u32(1) << k) }
 
 // The bound on those of a block's requests that have a bit in `which`.
-pub inline fn around_block<N: Width>(block: Block<N>, which: u32) -> Bound<N> {
-  around(which, k => alone(block.get(k)))
+pub inline fn around_block<N: Width>(block: Block<N>, which: u32, rank: N) -> Bound<N> {
+  Bound { ..around(which, k => alone(block.get(k))), rank }
 }
 
 // The bound on all 32 sets together.
@@ -106,6 +113,7 @@ inline fn alone<N: Width>(lane: Lane<N>) -> Bound<N> {
     earliest: lane.earliest.ticks,
     latest: lane.latest.ticks,
     deadline: lane.deadline.ticks,
+    rank: 0,
   }
 }
 
@@ -120,6 +128,7 @@ inline fn around<N: Width>(which: u32, at: fn(masks.Lane32) -> Bound<N>) -> Boun
     earliest: least(which, k => at(k).earliest),
     latest: greatest(which, k => at(k).latest),
     deadline: greatest(which, k => at(k).deadline),
+    rank: least(which, k => at(k).rank),
   }
 }
 
@@ -130,7 +139,7 @@ inline fn area_around<N: Width>(which: u32, at: fn(masks.Lane32) -> Area<N>) -> 
   }
 }
 
-pub inline fn greatest<N: Width>(which: u32, at: fn(masks.Lane32) -> N) -> N {
+inline fn greatest<N: Width>(which: u32, at: fn(masks.Lane32) -> N) -> N {
   var most = N.infeasible
   for k in 0..per_block {
     n = at(k)
@@ -224,4 +233,11 @@ pub inline fn Bounds.most_saved(self, one: Lane<N>) -> [N; per_block] {
 // A bit for each set that may have a request that `one` could share with.
 pub inline fn Bounds.may_share(self, one: Lane<N>) -> u32 {
   @occupied & masks.bitmask_x32(k => may_share(one, @get(k)))
+}
+
+// A bit for each set that may beat a request of this rank and saving, given what `most_saved` said.
+pub inline fn Bounds.may_beat(self, hopes: [N; per_block], saved: N, rank: N) -> u32 {
+  more = saved + N.one
+  @occupied
+    & masks.bitmask_x32(k => hopes[k] >= if N.from_small(@rank[k]) > rank { more } else { saved })
 }

@@ -10,8 +10,8 @@ fn block_of<N: Width>(frame: Frame, requests: [Request]) -> Block<N> {
 fn expect_sound<N: Width>(frame: Frame, requests: [Request]) {
   block = block_of<N>(frame, requests)
   var sets = Bounds<N>.new()
-  sets.set(0, around_block(block, 0b001))
-  sets.set(1, around_block(block, 0b110))
+  sets.set(0, around_block(block, 0b001, 0))
+  sets.set(1, around_block(block, 0b110, 0))
   sets.set(2, sets.joined())
   for a in 0..requests.size {
     one = block.get(a)
@@ -40,7 +40,17 @@ test "a bound rules out what's too late, or goes the other way" {
   ]
   block = block_of<i16>(Frame.new(town, requests), requests)
   var sets = Bounds<i16>.new()
-  for k in 1..4 { sets.set(k, around_block(block, u32(1) << k)) }
+  for k in 1..4 { sets.set(k, around_block(block, u32(1) << k, 0)) }
   hopes = sets.most_saved(block.get(0))
   expect hopes[1] == 6 and hopes[2] < 0 and hopes[3] <= 0
+}
+
+test "a set that can only tie is ruled out if it comes later in the batch" {
+  requests = [along(0, 10)]
+  block = block_of<i16>(Frame.new(town, requests), requests)
+  var sets = Bounds<i16>.new()
+  for k in 0..3 { sets.set(k, around_block(block, 1, i16(k))) }
+  hopes = sets.most_saved(block.get(0))
+  expect sets.may_beat(hopes, 10, rank: 1) == 0b011
+  expect sets.may_beat(hopes, 9, rank: 0) == 0b111
 }

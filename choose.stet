@@ -27,7 +27,7 @@ pub fn partners(service: Service, requests: [Request]) -> List<u32> {
 data Team { workers: Size where it > 0, turn: Size where it > 0 }
 
 fn partners_by(team: Team, service: Service, requests: [Request]) -> List<u32> {
-  if requests.is_empty() { return [] }
+  if requests.size < 2 { return List.filled(requests.size, 0) }
   frame = Frame.new(service, requests)
   if frame.fits_16_bits() {
     choose<i16>(team, frame, requests)

@@ -22,7 +22,7 @@ pub fn feasible_pairs(service: Service, requests: [Request]) -> List<Pair> {
 data Wave { jobs: Size where it > 0, rows_per_job: Size where it > 0 }
 
 fn pairs_by(wave: Wave, service: Service, requests: [Request]) -> List<Pair> {
-  if requests.is_empty() { return [] }
+  if requests.size < 2 { return [] }
   frame = Frame.new(service, requests)
   if frame.fits_16_bits() {
     pairs_in<i16>(wave, frame, requests)

@@ -5,6 +5,7 @@
 // and so is each part, until the parts are single blocks.
 
 import parallel
+import sorted/numbers
 import ./lanes { Frame, per_block }
 import ./request { Request }
 
@@ -34,7 +35,7 @@ pub data Priorities { pickup: F32, length: F32, time: F32 }
 pub const for_choosing = Priorities { pickup: 1.4, length: 1.4, time: 0.5 }
 pub const for_listing = Priorities { pickup: 2.5, length: 0.5, time: 1.5 }
 
-// Returns each position in the batch once.
+// Returns each position in the batch once. Those in each block are in ascending order.
 pub fn arrange(frame: Frame, requests: [Request], priorities: Priorities) -> List<u32> {
   var order = List.filled_by(requests.size, index => u32(index))
   if requests.size <= per_block { return order }
@@ -60,7 +61,7 @@ fn divide_with_room(keys: [Keys], weights: [F32; axes], edit order: [u32]) {
 
 // allow(may-not-terminate): each part is smaller than what it was cut from, by about four times.
 fn divide(keys: [Keys], weights: [F32; axes], edit order: [u32], edit spare: [Sorting]) {
-  if order.size <= per_block { return }
+  if order.size <= per_block { return numbers.sort_u32s(edit order) }
 
   sort_roughly(keys, widest_axis(keys, weights, order), edit order, edit spare[..order.size])
   ends = cuts(order.size)

@@ -19,3 +19,9 @@ test "similar requests share a block" {
     expect block.all(index => index % 4 == block[0] % 4)
   }
 }
+
+test "each block is in the batch's order" (world: World, size: u8, seed: u32) {
+  (service, requests) = samples.batch(world, 1 + Int(size), seed)
+  order = arrange(Frame.new(service, requests), requests, for_listing)
+  expect order.chunks(per_block).all(block => block.is_sorted())
+}

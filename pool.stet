@@ -84,7 +84,7 @@ pub simd fn Pool.tighten(edit self, all: Tree<N>) {
         if waiting[k] == 0 {
           on_blocks.clear(k)
         } else {
-          on_blocks.set(k, bounds.around_block(all.blocks[group * per_block + k], waiting[k]))
+          on_blocks.set(k, all.bound(group * per_block + k, waiting[k]))
         }
       })
 
@@ -98,7 +98,7 @@ pub simd fn Pool.tighten(edit self, all: Tree<N>) {
 }
 
 // Returns the request that saves the most driving with this one, or `rival` if none beats it. Of
-// those that tie, it's the earliest in the batch.
+// those that tie, it's the earliest in the batch. Both have to be waiting.
 pub simd fn Pool.best_partner(
   edit self,
   all: Tree<N>,
@@ -107,32 +107,36 @@ pub simd fn Pool.best_partner(
 ) -> Candidate<N> {
   one = all.lane(slot)
   var best = rival, groups = 0, blocks = 0
+
+  // Neither of these can beat the rival, so they step out until the search is over.
   @remove(slot)
   @remove(rival.slot)
+
+  // The sooner a good partner is found, the more it rules out. So this starts close to home.
+  home = slot / per_block / per_block
   if rival.index == no_index {
-    @queue[0] = Queued { group: u32(slot / per_block / per_block), blocks: bit(slot / per_block) }
+    @queue[0] = Queued { group: u32(home), blocks: bit(slot / per_block) }
     @try_queued(all, one, 1, edit best)
   }
 
-  home = slot / per_block / per_block
-  var top = home / per_block
+  var top = home / per_block, rank = all.rank(best.index)
   for _ in 0..@on_groups.size {
     group_hopes = @on_groups[top].most_saved(one)
-    var left = (@on_groups[top].occupied
-      & masks.bitmask_x32(k => group_hopes[k] >= best.saved)).rotate_right(home % per_block)
+    var left =
+      @on_groups[top].may_beat(group_hopes, best.saved, rank).rotate_right(home % per_block)
     while left != 0 {
       group = top * per_block + (left.trailing_zeros() + home) % per_block
       left &= left - 1
       @searched[top] |= bit(group)
-      hopes = @on_blocks[group].most_saved(one)
-      hopeful = @on_blocks[group].occupied & masks.bitmask_x32(k => hopes[k] >= best.saved)
+      hopeful = @on_blocks[group].may_beat(@on_blocks[group].most_saved(one), best.saved, rank)
       @queue[groups] = Queued { group: u32(group), blocks: hopeful }
       groups += Int(hopeful != 0)
       blocks += hopeful.count_ones()
       if blocks >= queue_size {
         @try_queued(all, one, blocks, edit best)
-        (groups, blocks) = (0, 0)
-        left &= masks.bitmask_x32(k => group_hopes[k] >= best.saved).rotate_right(home % per_block)
+        (groups, blocks, rank) = (0, 0, all.rank(best.index))
+        left &= @on_groups[top].may_beat(group_hopes, best.saved, rank)
+          .rotate_right(home % per_block)
       }
     }
 
@@ -145,6 +149,8 @@ pub simd fn Pool.best_partner(
   best
 }
 
+// Tries `one` against this many blocks from the queue. Nothing in the first loop branches on what
+// it finds, so the processor can work on several blocks at once.
 inline fn Pool.try_queued(
   edit self,
   all: Tree<N>,
@@ -152,7 +158,7 @@ inline fn Pool.try_queued(
   blocks: Size,
   edit best: Candidate<N>,
 ) {
-  var at = 0, hits = 0, tops = [N.infeasible; per_block]
+  var at = 0, hits = 0, most_by_lane = [N.infeasible; per_block]
   spare_seats = all.spare_seats(one)
   for _ in 0..blocks {
     Queued { group, blocks: left } = @queue[at]
@@ -163,30 +169,27 @@ inline fn Pool.try_queued(
 
     waiting = @waiting[block]
     saved = all.blocks[block].savings(one, spare_seats)
-    good = waiting & masks.bitmask_x32(k => saved[k] >= best.saved)
     for k in 0..per_block {
-      tops[k] = if (waiting >> k) & 1 == 1 { max(tops[k], saved[k]) } else { tops[k] }
+      so_far = most_by_lane[k]
+      most_by_lane[k] = if (waiting >> k) & 1 == 1 { max(so_far, saved[k]) } else { so_far }
     }
 
+    good = waiting & masks.bitmask_x32(k => saved[k] >= best.saved)
     @hits[hits] = Hit { saved, block: u32(block), lanes: good }
     hits += Int(good != 0)
   }
 
   if hits == 0 { return }
   var most = N.infeasible
-  for k in 0..per_block { most = max(most, tops[k]) }
-  var first = if most > best.saved {
-    u64.max_value()
-  } else {
-    (u64(best.index) << 32) | u64(best.slot)
-  }
-
+  for k in 0..per_block { most = max(most, most_by_lane[k]) }
+  if most > best.saved { best = Candidate { ..best, saved: most, index: no_index } }
   for hit in @hits[..hits] {
-    each_bit(hit.lanes & masks.bitmask_x32(k => hit.saved[k] == most), k => {
-      other = Int(hit.block) * per_block + k
-      first = min(first, (u64(all.index(other)) << 32) | u64(other))
-    })
-  }
+    tied = hit.lanes & masks.bitmask_x32(k => hit.saved[k] == most)
 
-  best = Candidate { saved: most, index: u32(first >> 32), slot: u32.wrap(first) }
+    // A block's first lane is its earliest request.
+    other = Int(hit.block) * per_block + tied.trailing_zeros() % per_block
+    index = if tied == 0 { no_index } else { all.index(other) }
+    (best.slot, best.index) =
+      (if index < best.index { u32(other) } else { best.slot }, min(index, best.index))
+  }
 }

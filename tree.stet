@@ -2,7 +2,8 @@
 // there's a bound on each block and each group. A request's slot is its position in this order.
 
 import parallel
-import ./bounds { Bounds }
+import cpu/simd512
+import ./bounds { Bound, Bounds }
 import ./lanes { Block, Frame, Lane, Width, per_block }
 import ./layout
 import ./request { Request }
@@ -11,13 +12,15 @@ pub type Tree<N: Width> {
   pub readonly size: Size,
   pub readonly blocks: List<Block<N>>,
 
-  // The position in the batch of each slot's request. It's 0 for the last block's spare lanes.
+  // The position in the batch of each slot's request. It rises within a block, but is 0 for the
+  // last one's spare lanes.
   pub readonly indexes: List<u32>,
 
   // Block b's bound is in lane b % 32 of item b / 32, and likewise for a group.
   pub readonly on_blocks: List<Bounds<N>>,
   pub readonly on_groups: List<Bounds<N>>,
   car_seats: N.Large,
+  rank_shift: Int where 0 <= it < 64,
 }
 
 pub fn Tree.new(frame: Frame, requests: [Request], priorities: layout.Priorities) -> Tree<N> {
@@ -28,34 +31,45 @@ pub fn Tree.new(frame: Frame, requests: [Request], priorities: layout.Priorities
     Block<N>.new(members.size, k => frame.lane(requests[members[k]]))
   })
 
-  size = requests.size
   order.grow_to(blocks.size * per_block, 0)
-  on_blocks =
-    List.filled_by(blocks.size.ceil_div(per_block), group => bound_blocks(blocks, size, group))
-  on_groups = on_blocks.chunks(per_block).map(groups => bound_groups(groups))
-  Tree {
-    size,
+  var made = Tree {
+    size: requests.size,
     blocks,
     indexes: order,
-    on_blocks,
-    on_groups,
+    on_blocks: [],
+    on_groups: [],
     car_seats: N.large(frame.service.seats),
-  }
-}
-
-simd fn bound_blocks<N: Width>(blocks: [Block<N>], size: Size, group: Size) -> Bounds<N> {
-  var made = Bounds<N>.new()
-  for k, block in blocks[group * per_block..].first_items(per_block) {
-    made.set(k, bounds.around_block(block, lanes_in_use(size, group * per_block + k)))
+    rank_shift: (requests.size / ranks).bit_width(),
   }
 
+  made.add_bounds()
   made
 }
 
-simd fn bound_groups<N: Width>(groups: [Bounds<N>]) -> Bounds<N> {
-  var made = Bounds<N>.new()
-  for k, group in groups { made.set(k, group.joined()) }
-  made
+simd fn Tree.add_bounds(edit self) {
+  simd512.enable()
+  @on_blocks.grow_to(@blocks.size.ceil_div(per_block), Bounds.new())
+  for block in 0..@blocks.size {
+    @on_blocks[block / per_block].set(block % per_block, @bound(block, lanes_in_use(@size, block)))
+  }
+
+  @on_groups.grow_to(@on_blocks.size.ceil_div(per_block), Bounds.new())
+  for group in 0..@on_blocks.size {
+    @on_groups[group / per_block].set(group % per_block, @on_blocks[group].joined())
+  }
+}
+
+// The bound on those of a block's requests that have a bit in `which`.
+pub inline fn Tree.bound(self, block: Size, which: u32) -> Bound<N> {
+  first = @index(block * per_block + which.trailing_zeros())
+  bounds.around_block(@blocks[block], which, @rank(first))
+}
+
+const ranks = 2048
+
+// An index cut down to fit a lane. A later index never has a lower rank, even one past the batch.
+pub inline fn Tree.rank(self, index: u32) -> N {
+  N.from_small(N.small(min(Int(index) >> @rank_shift, ranks)))
 }
 
 // A bit for each lane of a block that has a request.
