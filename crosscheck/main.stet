@@ -87,9 +87,28 @@ fn check_large_batch(service: Service, requests: [Request]) {
     fail Wrong { what: "a request was lost or placed twice" }
   }
 
-  for a in 0..requests.size by 5000 {
-    for b in 0..requests.size {
-      if a != b { _ = checked_saving(plan, a, b) }
+  for a in 0..requests.size by 5000 { check_choice(plan, pairs_with(plan, requests.size, a)) }
+}
+
+fn pairs_with(plan: Plan, size: Size, one: Size) -> List<Pair> {
+  var pairs = List<Pair>()
+  for other in 0..size {
+    if other == one { continue }
+    seconds_saved = checked_saving(plan, one, other) else continue
+    pairs.push(Pair { a: min(one, other), b: max(one, other), seconds_saved })
+  }
+
+  pairs
+}
+
+// A large batch that's spread out in time has few enough feasible pairs to list.
+fn check_large_list(service: Service, requests: [Request]) {
+  (plan, listed) = (pairing.plan(service, requests), pairing.feasible_pairs(service, requests))
+  check_choice(plan, listed)
+  for one in 0..requests.size by 2500 {
+    if listed.filter(pair => pair.a == one or pair.b == one)
+        != pairs_with(plan, requests.size, one) {
+      fail Wrong { what: "the feasible pairs of {one} differ" }
     }
   }
 }
@@ -106,6 +125,20 @@ fn main() {
 
   check_all_pairs(town, batch(3001, Spread { blocks: 3, seconds: 12, window: 8, detour: 6 }))
   check_all_pairs(town, batch(3002, city))
+  check_all_pairs(Service { ..town, seconds_per_block: 7 }, batch(3004, Spread {
+    ..city,
+    blocks: 12,
+  }))
+
   check_all_pairs(Service { ..town, seconds_per_block: 600 }, batch(3003, widest))
   check_large_batch(town, batch(66_000, city))
+
+  // The first of these fits 16-bit lanes, and the second doesn't.
+  for gap in [1, 9] {
+    requests = batch(40_000, city)
+    check_large_list(town, List.filled_by(requests.size, index => {
+      (asked, delay) = (requests[index], index * 7919 % requests.size * gap)
+      Request { ..asked, earliest: asked.earliest + delay, latest: asked.latest + delay }
+    }))
+  }
 }
