@@ -1,6 +1,9 @@
 # Notes
 
 ## Open questions
+- **Does "evaluates all pairs" mean each one singly?** It's taken to mean that every pair is decided.
+  A block of 32 is passed over when a bound, worked out with SIMD for all four orders, shows that none
+  of its pairs could be feasible, or could be the best. The answers are the same either way.
 - **Does "by driving time saved" mean the best pair first, or the best total?** Pairs are chosen
   best first. So no two passengers are kept apart who'd save more together than each does now, but
   another choice may save more in total (at most twice as much).

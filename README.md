@@ -1,5 +1,5 @@
 # pairing
-A Stet package that pairs ride requests into shared trips. It tests every pair in all four stop
+A Stet package that pairs ride requests into shared trips. It decides every pair in all four stop
 orders with SIMD, chooses disjoint pairs by the driving time that they save, and returns itineraries,
 divided fares, and the reason that any pair was refused. It uses no ports.
 
@@ -54,15 +54,35 @@ A request is known by its position in the batch.
 - **A fare** is `base_cents`, plus `cents_per_block` for each block driven. A shared one is divided in
   proportion to the two solo fares.
 
-The search works in 32-bit lanes, so the types have ranges: coordinates within ±30,000 blocks, times
+The search's lanes have at most 32 bits, so the types have ranges: coordinates within ±30,000 blocks, times
 from 0 to 4 billion (Unix time fits), detours up to 100 million seconds, and 1 to 600 seconds a block.
 Seats and prices go up to a billion.
 
 ## Speed
-On one 2 GHz core with AVX-512, `plan` takes 1 ms for 1,000 requests, 85 ms for 10,000 and 2.4 s for
-50,000. With AVX2 it takes two to three times as long. Its memory is in proportion to the requests,
-even if every pair is feasible, while `feasible_pairs` needs 24 bytes for each pair that it returns.
-To measure: `stet build bench/main.stet -o tmp/bench && tmp/bench 1000 10000`.
+Similar requests are put in blocks of 32. A request is first tried against bounds on the blocks, and
+then against each request of the blocks that those don't rule out. Large batches use several threads,
+and get the same answers on any number.
+
+These are for a city of 200 by 200 blocks, on a 2 GHz machine with AVX-512. With AVX2 they take about
+half as long again.
+
+| Call | 4 cores | 1 core |
+|-|-|-|
+| `plan`, for 20,000 requests in 15 minutes | 7 ms | 15 ms |
+| `plan`, for 20,000 that leave a stadium | 6 ms | 11 ms |
+| `plan`, for 100,000 in a day | 55 ms | 110 ms |
+| `feasible_pairs`, for the 3.1 million pairs of the first | 33 ms | 80 ms |
+| `trip_for` and `explain`, together | 0.1 µs | 0.1 µs |
+
+A handful of requests takes 1 to 3 µs. A batch that's over 1,333 blocks across, or that spans more than
+about 36,000 blocks' driving time, needs 32-bit lanes instead of 16, and is somewhat slower. If the
+bounds rule out little, the time grows with the square of the batch.
+
+`plan`'s memory is in proportion to the requests, even if every pair is feasible, while
+`feasible_pairs` needs 24 bytes for each pair that it returns.
+
+To measure a large city's load: `stet build bench/dispatch.stet -o tmp/dispatch && tmp/dispatch`. For
+other sizes: `stet build bench/main.stet -o tmp/bench && tmp/bench 1000 10000`.
 
 ## What's proved
 These hold for every plan that's returned. [promises.stet](promises.stet) defines their terms.
@@ -79,7 +99,9 @@ and `plan` panics rather than offer one that fails.
 ## What's only tested
 - The feasible pairs and their savings are exactly those that a plain check finds, and the chosen
   pairs are those that sorting by saving gives. The plain version is in [plain.tests](plain.tests).
+- A bound never rules out a pair that's wanted, and workers that search at once choose the same pairs.
 - Every request is in the plan exactly once.
 - The details of a verdict are true: which limit, by how much, and which trip outranked the pair.
-- The built vector code, with and without AVX-512, agrees with `explain` on every pair of three
-  batches of 1,000 requests, and plans a batch of 66,000 ([crosscheck/](crosscheck/main.stet)).
+- The built vector code, on threads and with and without AVX-512, agrees with `explain` on every pair
+  of four batches of 3,000 requests, and on a sample of the pairs in batches of 40,000 and 66,000
+  ([crosscheck/](crosscheck/main.stet)).
