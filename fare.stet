@@ -21,8 +21,9 @@ pub fn divide(total: Cents, solo_a: Cents, solo_b: Cents) -> (Cents, Cents) {
   claim result.0 + result.1 == total
   claim result.0 <= solo_a and result.1 <= solo_b
 
-  // A share is within half a cent of the exact one.
+  // A share is within half a cent of the exact one, and the first is never a whole half below it.
   claim 2 * (result.0 * (solo_a + solo_b) - total * solo_a).abs() <= solo_a + solo_b
+  claim total == 0 or 2 * (total * solo_a - result.0 * (solo_a + solo_b)) < solo_a + solo_b
 
   if total == 0 { return (0, 0) }
   both = i128(solo_a + solo_b)

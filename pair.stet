@@ -50,6 +50,11 @@ pub inline fn best_route(service: Service, a: Request, b: Request) -> Route fail
     }
   }
 
+  claim succeeds == promises.is_feasible(service, a, b)
+  claim if succeeds {
+    promises.blocks_saved_by(a, b, result.order) == promises.blocks_saved(service, a, b)
+  }
+
   if a.seats + b.seats > service.seats { fail :too_many_seats(a.seats + b.seats) }
 
   // The orders are written out so that they can share their distances.
@@ -75,5 +80,9 @@ inline fn better(one: Attempt, other: Attempt) -> Attempt {
 
 // The driving time that a route saves over two solo rides. It's negative if the route adds some.
 pub fn seconds_saved(service: Service, a: Request, b: Request, shared: Route) -> Int {
+  claim if shared.blocks == promises.route_blocks(a, b, shared.order) {
+    result == promises.blocks_saved_by(a, b, shared.order) * service.seconds_per_block
+  }
+
   service.direct_time(a) + service.direct_time(b) - shared.blocks * service.seconds_per_block
 }

@@ -82,6 +82,8 @@ pub fn plan(service: Service, requests: [Request]) -> Plan {
   claim every index in 0..requests.size { result.requests[index].unpacked() == requests[index] }
   claim every offer in result.shared { promises.is_rideable(service, requests, offer) }
   claim every offer in result.shared { promises.is_fairly_priced(service, requests, offer) }
+  claim every offer in result.shared { promises.is_divided_in_proportion(service, requests, offer) }
+  claim every offer in result.shared { promises.states_its_saving(service, requests, offer) }
   claim every offer in result.solo { promises.is_direct_ride(service, requests, offer) }
 
   partner_of = choose.partners(service, requests)
@@ -134,6 +136,7 @@ pub fn Plan.explain(self, a: Size, b: Size) -> Verdict {
     != promises.could_share(@service, @requests[a].unpacked(), @requests[b].unpacked())
 
   (request_a, request_b) = (@requests[a].unpacked(), @requests[b].unpacked())
+  proof promises.sharing_is_saving(@service, request_a, request_b)
   best = pair.best_route(@service, request_a, request_b) catch refusal { return :refused(refusal) }
   would_save = pair.seconds_saved(@service, request_a, request_b, best)
   if would_save <= 0 { return :refused(:saves_nothing(-would_save)) }

@@ -65,12 +65,67 @@ pub spec fn keeps_limits(
   }
 }
 
+// Whether there's any timing that keeps a pair's windows and detour limits in this order.
+pub spec fn is_possible(service: Service, a: Request, b: Request, order: Order) -> Bool {
+  opaque
+
+  any ride_a: Ride, ride_b: Ride { keeps_limits(service, a, b, order, ride_a, ride_b) }
+}
+
+// The plain check of a pair: they fit in a car, and some order keeps their limits.
+pub spec fn is_feasible(service: Service, a: Request, b: Request) -> Bool {
+  opaque
+
+  a.seats + b.seats <= service.seats
+    and (is_possible(service, a, b, :abab)
+      or is_possible(service, a, b, :abba)
+      or is_possible(service, a, b, :baab)
+      or is_possible(service, a, b, :baba))
+}
+
+// How much less driving an order takes than two solo rides. It's negative if it takes more.
+pub spec fn blocks_saved_by(a: Request, b: Request, order: Order) -> Int {
+  distance(a.pickup, a.dropoff) + distance(b.pickup, b.dropoff) - route_blocks(a, b, order)
+}
+
+// The most that a pair saves in any order that keeps its limits, or 0 if it isn't feasible.
+pub spec fn blocks_saved(service: Service, a: Request, b: Request) -> Int {
+  opaque
+
+  if not is_feasible(service, a, b) { return 0 }
+  max(
+    max(saved_if_possible(service, a, b, :abab), saved_if_possible(service, a, b, :abba)),
+    max(saved_if_possible(service, a, b, :baab), saved_if_possible(service, a, b, :baba)),
+  )
+}
+
+// No route on the grid is a million blocks long, so an impossible order is never the best.
+spec fn saved_if_possible(service: Service, a: Request, b: Request, order: Order) -> Int {
+  if is_possible(service, a, b, order) { blocks_saved_by(a, b, order) } else { -1_000_000 }
+}
+
+pub spec fn seconds_saved(service: Service, a: Request, b: Request) -> Int {
+  blocks_saved(service, a, b) * service.seconds_per_block
+}
+
 // Whether there's any order and timing that keeps a pair's limits and saves some driving.
 pub spec fn could_share(service: Service, a: Request, b: Request) -> Bool {
   alone = distance(a.pickup, a.dropoff) + distance(b.pickup, b.dropoff)
   a.seats + b.seats <= service.seats and any order: Order, ride_a: Ride, ride_b: Ride {
     keeps_limits(service, a, b, order, ride_a, ride_b) and route_blocks(a, b, order) < alone
   }
+}
+
+// `blocks_saved` means what it says, and agrees with `could_share`.
+pub proof fn sharing_is_saving(service: Service, a: Request, b: Request) {
+  claim could_share(service, a, b) == (blocks_saved(service, a, b) > 0)
+
+  unfold blocks_saved(service, a, b)
+  unfold is_feasible(service, a, b)
+  unfold is_possible(service, a, b, :abab)
+  unfold is_possible(service, a, b, :abba)
+  unfold is_possible(service, a, b, :baab)
+  unfold is_possible(service, a, b, :baba)
 }
 
 // Whether two stops take a request from its pickup to its drop-off, within its limits.
@@ -120,18 +175,43 @@ pub spec fn solo_fare(service: Service, request: Request) -> Int {
   service.base_cents + distance(request.pickup, request.dropoff) * service.cents_per_block
 }
 
-// Whether the shares add up to the tariff for the itinerary, and each is at most the solo fare.
-pub spec fn is_fairly_priced(service: Service, requests: [Request], trip: Trip) -> Bool {
-  blocks = distance(trip.stops[0].place, trip.stops[1].place)
+pub spec fn blocks_driven(trip: Trip) -> Int {
+  distance(trip.stops[0].place, trip.stops[1].place)
     + distance(trip.stops[1].place, trip.stops[2].place)
     + distance(trip.stops[2].place, trip.stops[3].place)
+}
 
+// Whether the shares add up to the tariff for the itinerary, and each is at most the solo fare.
+pub spec fn is_fairly_priced(service: Service, requests: [Request], trip: Trip) -> Bool {
   trip.a.request < requests.size
     and trip.b.request < requests.size
-    and trip.fare_cents == service.base_cents + blocks * service.cents_per_block
+    and trip.fare_cents == service.base_cents + blocks_driven(trip) * service.cents_per_block
     and trip.a.cents + trip.b.cents == trip.fare_cents
     and 0 <= trip.a.cents <= solo_fare(service, requests[trip.a.request])
     and 0 <= trip.b.cents <= solo_fare(service, requests[trip.b.request])
+}
+
+// Whether a trip quotes the true solo fares, and divides its own in proportion to them. A's share
+// is rounded to the nearest cent, and up from a half.
+pub spec fn is_divided_in_proportion(service: Service, requests: [Request], trip: Trip) -> Bool {
+  both = trip.a.solo_cents + trip.b.solo_cents
+  over = trip.a.cents * both - trip.fare_cents * trip.a.solo_cents
+  trip.a.request < requests.size
+    and trip.b.request < requests.size
+    and trip.a.solo_cents == solo_fare(service, requests[trip.a.request])
+    and trip.b.solo_cents == solo_fare(service, requests[trip.b.request])
+    and (both == 0 or -both < 2 * over <= both)
+}
+
+// Whether a trip's saving is that of its itinerary, is the most that its pair could save, and is
+// more than nothing.
+pub spec fn states_its_saving(service: Service, requests: [Request], trip: Trip) -> Bool {
+  a = requests.get(trip.a.request) else return false
+  b = requests.get(trip.b.request) else return false
+  saved = distance(a.pickup, a.dropoff) + distance(b.pickup, b.dropoff) - blocks_driven(trip)
+  saved > 0
+    and saved == blocks_saved(service, a, b)
+    and trip.seconds_saved == seconds_saved(service, a, b)
 }
 
 // Whether a solo trip can be driven, keeps its request's limits, and costs the solo fare.

@@ -42,6 +42,8 @@ pub inline fn attempt(service: Service, a: Request, b: Request, order: Order) ->
     }
   }
 
+  claim (result is :kept(_)) == promises.is_possible(service, a, b, order)
+
   a_is_first = order.first_in is :a
   (first, second) = if a_is_first { (a, b) } else { (b, a) }
   (near, far) = if order.first_out is :a { (a.dropoff, b.dropoff) } else { (b.dropoff, a.dropoff) }

@@ -40,8 +40,11 @@ pub fn shared(service: Service, requests: [Request], a: Size, b: Size) -> Trip f
   claim if succeeds { result.a.request == a and result.b.request == b }
   claim if succeeds { promises.is_rideable(service, requests, result) }
   claim if succeeds { promises.is_fairly_priced(service, requests, result) }
+  claim if succeeds { promises.is_divided_in_proportion(service, requests, result) }
+  claim if succeeds { promises.states_its_saving(service, requests, result) }
   claim succeeds == promises.could_share(service, requests[a], requests[b])
 
+  proof promises.sharing_is_saving(service, requests[a], requests[b])
   (request_a, request_b) = (requests[a], requests[b])
   best = pair.best_route(service, request_a, request_b)
   seconds_saved = pair.seconds_saved(service, request_a, request_b, best)
@@ -74,6 +77,9 @@ pub fn solo(service: Service, requests: [Request], index: Size) -> SoloTrip? {
   require index < requests.size
   claim (result is none) == (requests[index].seats > service.seats)
   claim if result is some(trip) { promises.is_direct_ride(service, requests, trip) }
+  claim if result is some(trip) {
+    trip.stops[0].request == index and trip.stops[0].time == requests[index].earliest
+  }
 
   alone = requests[index]
   if alone.seats > service.seats { return none }
