@@ -50,6 +50,7 @@ pub inline fn best_route(service: Service, a: Request, b: Request) -> Route fail
     }
   }
 
+  claim if fails refusal { promises.is_true_refusal(service, a, b, refusal) }
   claim succeeds == promises.is_feasible(service, a, b)
   claim if succeeds {
     promises.blocks_saved_by(a, b, result.order) == promises.blocks_saved(service, a, b)

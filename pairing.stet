@@ -134,6 +134,9 @@ pub fn Plan.explain(self, a: Size, b: Size) -> Verdict {
   require a < @requests.size, b < @requests.size, a != b
   claim (result is :refused(_))
     != promises.could_share(@service, @requests[a].unpacked(), @requests[b].unpacked())
+  claim if result is :refused(refusal) {
+    promises.is_true_refusal(@service, @requests[a].unpacked(), @requests[b].unpacked(), refusal)
+  }
 
   (request_a, request_b) = (@requests[a].unpacked(), @requests[b].unpacked())
   proof promises.sharing_is_saving(@service, request_a, request_b)

@@ -1,8 +1,9 @@
 // The terms that the package's claims are written in. None of this is compiled, and it calls none
 // of the code that it judges.
 
+import ./pair { Refusal }
 import ./request { Point, Request, Service }
-import ./route { Order, Ride }
+import ./route { Breach, Order, Ride }
 import ./trip { SoloTrip, Stop, Trip }
 
 pub spec fn distance(from: Point, to: Point) -> Int {
@@ -38,8 +39,8 @@ pub spec fn route_blocks(a: Request, b: Request, order: Order) -> Int {
   }
 }
 
-// Whether a car can give both rides with its stops in this order, and both passengers accept them.
-pub spec fn keeps_limits(
+// Whether a car can give both rides with its stops in this order.
+spec fn can_follow(
   service: Service,
   a: Request,
   b: Request,
@@ -49,7 +50,7 @@ pub spec fn keeps_limits(
 ) -> Bool {
   (a_in, a_out) = (ride_a.pickup_at, ride_a.dropoff_at)
   (b_in, b_out) = (ride_b.pickup_at, ride_b.dropoff_at)
-  suits(service, a, a_in, a_out) and suits(service, b, b_in, b_out) and match order {
+  match order {
     :abab => can_drive(service, a.pickup, a_in, b.pickup, b_in)
       and can_drive(service, b.pickup, b_in, a.dropoff, a_out)
       and can_drive(service, a.dropoff, a_out, b.dropoff, b_out)
@@ -63,6 +64,20 @@ pub spec fn keeps_limits(
       and can_drive(service, a.pickup, a_in, b.dropoff, b_out)
       and can_drive(service, b.dropoff, b_out, a.dropoff, a_out)
   }
+}
+
+// Whether it can, and both passengers accept them.
+pub spec fn keeps_limits(
+  service: Service,
+  a: Request,
+  b: Request,
+  order: Order,
+  ride_a: Ride,
+  ride_b: Ride,
+) -> Bool {
+  suits(service, a, ride_a.pickup_at, ride_a.dropoff_at)
+    and suits(service, b, ride_b.pickup_at, ride_b.dropoff_at)
+    and can_follow(service, a, b, order, ride_a, ride_b)
 }
 
 // Whether there's any timing that keeps a pair's windows and detour limits in this order.
@@ -126,6 +141,64 @@ pub proof fn sharing_is_saving(service: Service, a: Request, b: Request) {
   unfold is_possible(service, a, b, :abba)
   unfold is_possible(service, a, b, :baab)
   unfold is_possible(service, a, b, :baba)
+}
+
+// The seconds by which two rides miss the limit that a breach names. It's none unless a car can
+// give them, nobody gets in early, and they keep each limit that a refusal would have named first.
+pub spec fn missed_by(
+  service: Service,
+  a: Request,
+  b: Request,
+  breach: Breach,
+  ride_a: Ride,
+  ride_b: Ride,
+) -> Int? {
+  if not can_follow(service, a, b, breach.order, ride_a, ride_b) { return none }
+  if ride_a.pickup_at < a.earliest or ride_b.pickup_at < b.earliest { return none }
+
+  (late_a, late_b) = (ride_a.pickup_at - a.latest, ride_b.pickup_at - b.latest)
+  (over_a, over_b) = (overstay(service, a, ride_a), overstay(service, b, ride_b))
+  match (breach.limit, breach.rider) {
+    (:pickup_window, :a) if late_b <= 0 => late_a
+    (:pickup_window, :b) if late_a <= 0 => late_b
+    (:detour, :a) if late_a <= 0 and late_b <= 0 => over_a
+    (:detour, :b) if late_a <= 0 and late_b <= 0 and over_a <= 0 => over_b
+    else => none
+  }
+}
+
+spec fn overstay(service: Service, request: Request, ride: Ride) -> Int {
+  direct = drive_time(service, request.pickup, request.dropoff)
+  ride.dropoff_at - ride.pickup_at - direct - request.max_detour
+}
+
+// Whether some timing misses a breach's limit by just its excess, and none misses it by less.
+pub spec fn is_true_breach(service: Service, a: Request, b: Request, breach: Breach) -> Bool {
+  opaque
+
+  breach.excess > 0
+    and (any ride_a: Ride, ride_b: Ride {
+      missed_by(service, a, b, breach, ride_a, ride_b) is some(excess) and excess == breach.excess
+    })
+    and every ride_a: Ride, ride_b: Ride {
+      if missed_by(service, a, b, breach, ride_a, ride_b) is some(excess) {
+        excess >= breach.excess
+      }
+    }
+}
+
+pub spec fn is_true_refusal(service: Service, a: Request, b: Request, refusal: Refusal) -> Bool {
+  match refusal {
+    :too_many_seats(needed) => needed == a.seats + b.seats and needed > service.seats
+    :breaks_limits(breaches) => a.seats + b.seats <= service.seats
+      and not is_feasible(service, a, b)
+      and breaches.size == 4
+      and every at, breach in breaches {
+        Int(breach.order) == at and is_true_breach(service, a, b, breach)
+      }
+    :saves_nothing(extra) =>
+      is_feasible(service, a, b) and extra >= 0 and extra == -seconds_saved(service, a, b)
+  }
 }
 
 // Whether two stops take a request from its pickup to its drop-off, within its limits.

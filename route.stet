@@ -43,6 +43,7 @@ pub inline fn attempt(service: Service, a: Request, b: Request, order: Order) ->
   }
 
   claim (result is :kept(_)) == promises.is_possible(service, a, b, order)
+  claim if result is :broken(breach) { promises.is_true_breach(service, a, b, breach) }
 
   a_is_first = order.first_in is :a
   (first, second) = if a_is_first { (a, b) } else { (b, a) }
