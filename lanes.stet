@@ -4,8 +4,12 @@
 // Distances are in blocks, and times in ticks. A tick is the time that it takes to drive a block,
 // so the two can be added. A city's batch then fits in 16-bit lanes, and any batch in 32-bit ones.
 
+part proofs/lanes
+
 import masks
+import ./promises
 import ./request { Point, Request, Service }
+import ./route
 
 pub const per_block = 32
 
@@ -78,6 +82,20 @@ pub data Lane<N> {
   seats: N,
 }
 
+// A lane's numbers, whatever their width.
+pub spec fn ints<N: Width>(lane: Lane<N>) -> Lane<Int> {
+  Lane {
+    pickup: Place { u: lane.pickup.u.int(), v: lane.pickup.v.int() },
+    dropoff: Place { u: lane.dropoff.u.int(), v: lane.dropoff.v.int() },
+    direct: lane.direct.int(),
+    longest_ride: lane.longest_ride.int(),
+    earliest: Instant { ticks: lane.earliest.ticks.int(), seconds: lane.earliest.seconds.int() },
+    latest: Instant { ticks: lane.latest.ticks.int(), seconds: lane.latest.seconds.int() },
+    deadline: Instant { ticks: lane.deadline.ticks.int(), seconds: lane.deadline.seconds.int() },
+    seats: lane.seats.int(),
+  }
+}
+
 // Thirty-two Lanes, with a vector for each number.
 pub data Block<N: Width> {
   pickup_u: [N.Small; per_block],
@@ -132,10 +150,19 @@ fn diagonals(point: Point) -> Place<Int> { Place { u: point.x + point.y, v: poin
 
 pub fn Frame.new(service: Service, requests: [Request]) -> Frame {
   require not requests.is_empty()
+  claim result.service == service and result.suits<i32>()
+  claim every request in requests { result.covers(request) }
 
   var low = diagonals(requests[0].pickup), high = low
   var start: Int = requests[0].earliest, last_start = start
-  for request in requests {
+  for at, request in requests {
+    invariant -60_000 <= low.u <= high.u <= 60_000 and -60_000 <= low.v <= high.v <= 60_000
+    invariant every done in requests[..at] {
+      is_within(done.pickup, low, high)
+        and is_within(done.dropoff, low, high)
+        and start <= done.earliest <= last_start
+    }
+
     (from, to) = (diagonals(request.pickup), diagonals(request.dropoff))
     low = Place { u: min(low.u, min(from.u, to.u)), v: min(low.v, min(from.v, to.v)) }
     high = Place { u: max(high.u, max(from.u, to.u)), v: max(high.v, max(from.v, to.v)) }
@@ -149,6 +176,8 @@ pub fn Frame.new(service: Service, requests: [Request]) -> Frame {
 }
 
 pub fn Frame.fits_16_bits(self) -> Bool {
+  claim if result { @suits<i16>() }
+
   3 * @across <= small_limit and @middle_tick < large_limit and @service.seats <= large_limit
 }
 
@@ -158,6 +187,8 @@ pub inline fn Frame.place(self, point: Point) -> Place<Int> {
 }
 
 inline fn Frame.instant(self, time: Int) -> Instant<Int> {
+  claim @is_instant_of(result, time)
+
   (since, pace) = (u32(min(time - @start, @horizon)), u32(@service.seconds_per_block))
   Instant { ticks: Int(since / pace) - @middle_tick, seconds: since % pace }
 }
@@ -165,6 +196,8 @@ inline fn Frame.instant(self, time: Int) -> Instant<Int> {
 // A limit that no pair of the batch could reach, such as one that stands for no limit, is replaced
 // by a smaller one that none can reach either.
 pub inline fn Frame.lane(self, request: Request) -> Lane<Int> {
+  claim if @covers(request) { @is_lane_of(result, request) }
+
   pace = @service.seconds_per_block
   direct = request.pickup.blocks_to(request.dropoff)
   Lane {
@@ -182,6 +215,7 @@ pub inline fn Frame.lane(self, request: Request) -> Lane<Int> {
 // Returns a block whose first `size` lanes are `lane_at(k)`. The rest are zeros.
 pub inline fn Block.new(size: Size, lane_at: fn(Size) -> Lane<Int>) -> Block<N> {
   require size <= per_block
+  claim every k in 0..size { ints(result.get(k)) == lane_at(k) }
 
   (small, large) = ([N.small(0); per_block], [N.large(0); per_block])
   var block = Block<N> {
@@ -234,9 +268,36 @@ inline fn tick_against<N: Width>(start: Instant<N>, limit: Instant<N>) -> N {
   if start.seconds > limit.seconds { start.ticks + N.one } else { start.ticks }
 }
 
+pub spec fn is_plain_answer<N: Width>(
+  saved: Int,
+  service: Service,
+  a: Request,
+  b: Request,
+) -> Bool {
+  if promises.is_feasible(service, a, b) {
+    saved > N.infeasible.int() and saved == promises.blocks_saved(service, a, b)
+  } else {
+    saved == N.infeasible.int()
+  }
+}
+
 // The most blocks that a pair saves in any order that keeps its limits, or else `infeasible`. The
 // car has `spare_seats` left once `a` is in it.
 pub inline fn saving<N: Width>(a: Lane<N>, b: Lane<N>, spare_seats: N) -> N {
+  claim result.int() == answer<N>(ints(a), ints(b), spare_seats.int())
+
+  // For any two requests of a batch, in a width that suits it, that's what the plain check says.
+  claim every frame: Frame, first: Request, second: Request {
+    if frame.suits<N>()
+        and frame.is_lane_of(ints(a), first)
+        and frame.is_lane_of(ints(b), second)
+        and spare_seats.int() == frame.service.seats - a.seats.int() {
+      is_plain_answer<N>(result.int(), frame.service, first, second)
+    }
+  } by {
+    answers_plainly<N>(frame, ints(a), ints(b), first, second)
+  }
+
   (pickups, dropoffs) = (leg(a.pickup, b.pickup), leg(a.dropoff, b.dropoff))
   best = max(saving_from(a, b, pickups, dropoffs), saving_from(b, a, pickups, dropoffs))
   if b.seats <= spare_seats { best } else { N.infeasible }
@@ -244,6 +305,11 @@ pub inline fn saving<N: Width>(a: Lane<N>, b: Lane<N>, spare_seats: N) -> N {
 
 // The same for the two orders that start with `first`.
 inline fn saving_from<N: Width>(first: Lane<N>, second: Lane<N>, pickups: N, dropoffs: N) -> N {
+  claim if pickups.int() == apart(ints(first).pickup, ints(second).pickup)
+      and dropoffs.int() == apart(ints(first).dropoff, ints(second).dropoff) {
+    result.int() == saved_by_leading<N>(ints(first), ints(second))
+  }
+
   is_on_time = tick_against(first.earliest, second.latest) + pickups <= second.latest.ticks
 
   // Picture the first passenger getting in as late as they may. The car leaves the second pickup
@@ -267,6 +333,10 @@ inline fn saving_from<N: Width>(first: Lane<N>, second: Lane<N>, pickups: N, dro
 
 // What one request saves with each of a block's.
 pub inline fn Block.savings(self, one: Lane<N>, spare_seats: N) -> [N; per_block] {
+  claim every k in 0..per_block {
+    result[k].int() == answer<N>(ints(one), ints(@get(k)), spare_seats.int())
+  }
+
   var saved = [N.infeasible; per_block]
   for k in 0..per_block { saved[k] = saving(one, @get(k), spare_seats) }
   saved

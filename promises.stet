@@ -143,6 +143,16 @@ pub proof fn sharing_is_saving(service: Service, a: Request, b: Request) {
   unfold is_possible(service, a, b, :baba)
 }
 
+// It doesn't matter which of a pair is called A.
+pub proof fn orders_mirror(service: Service, a: Request, b: Request) {
+  claim is_possible(service, a, b, :abab) == is_possible(service, b, a, :baba)
+  claim is_possible(service, a, b, :abba) == is_possible(service, b, a, :baab)
+  claim is_possible(service, a, b, :baab) == is_possible(service, b, a, :abba)
+  claim is_possible(service, a, b, :baba) == is_possible(service, b, a, :abab)
+  claim is_feasible(service, a, b) == is_feasible(service, b, a)
+  claim blocks_saved(service, a, b) == blocks_saved(service, b, a)
+}
+
 // The seconds by which two rides miss the limit that a breach names. It's none unless a car can
 // give them, nobody gets in early, and they keep each limit that a refusal would have named first.
 pub spec fn missed_by(
