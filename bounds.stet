@@ -2,7 +2,7 @@
 // They settle all of a block's pairs at once when none can be good enough.
 
 import masks
-import ./lanes { Block, Lane, Place, Width, per_block }
+import ./lanes { Block, Lane, Place, Width, apart, ints, per_block }
 
 data Area<N> { low: Place<N>, high: Place<N> }
 
@@ -18,6 +18,24 @@ pub data Bound<N> {
 
   // Roughly how early in the batch its first request is, which settles most ties.
   rank: N,
+}
+
+// Whether a request with this lane and rank is within the bound.
+pub spec fn Bound.covers<N: Width>(self, lane: Lane<Int>, rank: Int) -> Bool {
+  opaque
+
+  @pickups.has(lane.pickup)
+    and @dropoffs.has(lane.dropoff)
+    and lane.direct <= @direct.int()
+    and lane.longest_ride <= @longest_ride.int()
+    and lane.earliest.ticks >= @earliest.int()
+    and lane.latest.ticks <= @latest.int()
+    and lane.deadline.ticks <= @deadline.int()
+    and rank >= @rank.int()
+}
+
+spec fn Area.has<N: Width>(self, place: Place<Int>) -> Bool {
+  @low.u.int() <= place.u <= @high.u.int() and @low.v.int() <= place.v <= @high.v.int()
 }
 
 // Thirty-two Bounds, with a vector for each number.
@@ -39,6 +57,15 @@ data Areas<N: Width> {
   low_v: [N.Small; per_block],
   high_u: [N.Small; per_block],
   high_v: [N.Small; per_block],
+}
+
+// Whether it's within the bound in lane k. A lane that isn't occupied covers nothing.
+pub spec fn Bounds.covers(self, k: Int, lane: Lane<Int>, rank: Int) -> Bool {
+  opaque
+
+  claim if result { has_bit32(@occupied, k) and @occupied != 0 }
+
+  has_bit32(@occupied, k) and @get(k).covers(lane, rank)
 }
 
 pub fn Bounds.new() -> Bounds<N> {
@@ -83,6 +110,12 @@ inline fn Bounds.get(self, k: masks.Lane32) -> Bound<N> {
 }
 
 pub inline fn Bounds.set(edit self, k: masks.Lane32, bound: Bound<N>) {
+  claim every lane: Lane<Int>, rank: Int {
+    if bound.covers(lane, rank) { @covers(k, lane, rank) }
+  }
+
+  claim @keeps_all_but(k, old self)
+
   @occupied |= u32(1) << k
   @pickups.set(k, bound.pickups)
   @dropoffs.set(k, bound.dropoffs)
@@ -94,15 +127,35 @@ pub inline fn Bounds.set(edit self, k: masks.Lane32, bound: Bound<N>) {
   @rank[k] = N.small(bound.rank.int())
 }
 
-pub inline fn Bounds.clear(edit self, k: masks.Lane32) { @occupied &= ~(u32(1) << k) }
+pub inline fn Bounds.clear(edit self, k: masks.Lane32) {
+  claim @keeps_all_but(k, old self)
+
+  @occupied &= ~(u32(1) << k)
+}
+
+pub spec fn Bounds.keeps_all_but(self, changed: Int, before: Bounds<N>) -> Bool {
+  every k in 0..per_block, lane: Lane<Int>, rank: Int {
+    if k != changed and before.covers(k, lane, rank) { @covers(k, lane, rank) }
+  }
+}
 
 // The bound on those of a block's requests that have a bit in `which`.
 pub inline fn around_block<N: Width>(block: Block<N>, which: u32, rank: N) -> Bound<N> {
+  claim every k in 0..per_block, later: Int {
+    if has_bit32(which, k) and later >= rank.int() { result.covers(ints(block.get(k)), later) }
+  }
+
   Bound { ..around(which, k => alone(block.get(k))), rank }
 }
 
 // The bound on all 32 sets together.
-pub inline fn Bounds.joined(self) -> Bound<N> { around(@occupied, k => @get(k)) }
+pub inline fn Bounds.joined(self) -> Bound<N> {
+  claim every k in 0..per_block, lane: Lane<Int>, rank: Int {
+    if @covers(k, lane, rank) { result.covers(lane, rank) }
+  }
+
+  around(@occupied, k => @get(k))
+}
 
 inline fn alone<N: Width>(lane: Lane<N>) -> Bound<N> {
   Bound {
@@ -142,6 +195,10 @@ inline fn area_around<N: Width>(which: u32, at: fn(masks.Lane32) -> Area<N>) -> 
 inline fn greatest<N: Width>(which: u32, at: fn(masks.Lane32) -> N) -> N {
   var most = N.infeasible
   for k in 0..per_block {
+    invariant every j in 0..k {
+      if has_bit32(which, j) { at(j) <= most }
+    }
+
     n = at(k)
     most = max(most, if (which >> k) & 1 == 1 { n } else { N.infeasible })
   }
@@ -152,11 +209,48 @@ inline fn greatest<N: Width>(which: u32, at: fn(masks.Lane32) -> N) -> N {
 inline fn least<N: Width>(which: u32, at: fn(masks.Lane32) -> N) -> N {
   var fewest = 0 - N.infeasible
   for k in 0..per_block {
+    invariant every j in 0..k {
+      if has_bit32(which, j) { at(j) >= fewest }
+    }
+
     n = at(k)
     fewest = min(fewest, if (which >> k) & 1 == 1 { n } else { 0 - N.infeasible })
   }
 
   fewest
+}
+
+// Whether two requests' lanes save more than some number of blocks, if there are seats for them.
+pub spec fn saves_over<N: Width>(one: Lane<Int>, other: Lane<Int>, blocks: Int) -> Bool {
+  lanes.is_whole(one) and lanes.is_whole(other) and lanes.saved_in_ticks<N>(one, other) > blocks
+}
+
+// What the bounds below come to for a set of one. Shorter legs and looser limits only raise them.
+proof fn leading_is_limited<N: Width>(first: Lane<Int>, second: Lane<Int>) {
+  saved = lanes.saved_by_leading<N>(first, second)
+  (pickups, dropoffs) = (apart(first.pickup, second.pickup), apart(first.dropoff, second.dropoff))
+  (across, back) = (apart(first.dropoff, second.pickup), apart(first.pickup, second.dropoff))
+  (rest_of_first, rest_of_second) = (first.direct - pickups, second.direct - dropoffs)
+
+  require lanes.is_whole(first), lanes.is_whole(second)
+
+  claim pickups == apart(second.pickup, first.pickup)
+    and dropoffs == apart(second.dropoff, first.dropoff)
+  claim across == apart(second.pickup, first.dropoff)
+  claim if saved > N.infeasible.int() {
+    first.earliest.ticks + pickups <= second.latest.ticks
+      and second.earliest.ticks + across <= first.deadline.ticks
+      and pickups + across <= first.longest_ride
+      and (across + dropoffs <= second.longest_ride or back + dropoffs <= first.longest_ride)
+      and (saved <= min(rest_of_first + rest_of_second - across, min(rest_of_first, rest_of_second))
+        or saved <= min(rest_of_first - dropoffs, second.direct))
+  }
+
+  unfold lanes.saved_by_leading<N>(first, second)
+  lanes.no_shortcut(first.pickup, second.pickup, first.dropoff)
+  lanes.no_shortcut(first.pickup, second.pickup, second.dropoff)
+  lanes.no_shortcut(second.pickup, first.dropoff, second.dropoff)
+  lanes.no_shortcut(second.pickup, second.dropoff, first.dropoff)
 }
 
 // The shortest drive between a place and an area.
@@ -169,6 +263,15 @@ inline fn gap<N: Width>(place: Place<N>, area: Area<N>) -> N {
 data Legs<N> { pickups: N, dropoffs: N, to_own_dropoff: N, to_their_dropoffs: N }
 
 inline fn legs_between<N: Width>(one: Lane<N>, set: Bound<N>) -> Legs<N> {
+  claim every other: Lane<Int>, rank: Int {
+    if set.covers(other, rank) {
+      result.pickups.int() <= apart(ints(one).pickup, other.pickup)
+        and result.dropoffs.int() <= apart(ints(one).dropoff, other.dropoff)
+        and result.to_own_dropoff.int() <= apart(ints(one).dropoff, other.pickup)
+        and result.to_their_dropoffs.int() <= apart(ints(one).pickup, other.dropoff)
+    }
+  }
+
   Legs {
     pickups: gap(one.pickup, set.pickups),
     dropoffs: gap(one.dropoff, set.dropoffs),
@@ -193,6 +296,13 @@ inline fn may_get_in_second<N: Width>(one: Lane<N>, set: Bound<N>, legs: Legs<N>
 
 // This is true if `one` makes a feasible pair with any request of the set.
 inline fn may_share<N: Width>(one: Lane<N>, set: Bound<N>) -> Bool {
+  claim every other: Lane<Int>, rank: Int {
+    if set.covers(other, rank) and saves_over<N>(ints(one), other, N.infeasible.int()) { result }
+  } by {
+    leading_is_limited<N>(ints(one), other)
+    leading_is_limited<N>(other, ints(one))
+  }
+
   legs = legs_between(one, set)
 
   // Whoever gets out last rides by way of the other's drop-off.
@@ -204,6 +314,15 @@ inline fn may_share<N: Width>(one: Lane<N>, set: Bound<N>) -> Bool {
 
 // At least as much as `one` saves with any request of the set.
 inline fn most_saved<N: Width>(one: Lane<N>, set: Bound<N>) -> N {
+  claim every other: Lane<Int>, rank: Int {
+    if set.covers(other, rank) and saves_over<N>(ints(one), other, N.infeasible.int()) {
+      not saves_over<N>(ints(one), other, result.int())
+    }
+  } by {
+    leading_is_limited<N>(ints(one), other)
+    leading_is_limited<N>(other, ints(one))
+  }
+
   legs = legs_between(one, set)
   first = most_saved_from(one.direct, set.direct, legs.pickups, legs.to_own_dropoff, legs.dropoffs)
   second =
@@ -223,8 +342,19 @@ inline fn most_saved_from<N: Width>(first: N, second: N, pickups: N, across: N, 
   max(leaving_first, leaving_last)
 }
 
+// Whether `one` saves no more with any request that a lane covers than that lane's hope.
+pub spec fn Bounds.are_hopes(self, hopes: [N; per_block], one: Lane<N>) -> Bool {
+  every k in 0..per_block, other: Lane<Int>, rank: Int {
+    if @covers(k, other, rank) and saves_over<N>(ints(one), other, N.infeasible.int()) {
+      not saves_over<N>(ints(one), other, hopes[k].int())
+    }
+  }
+}
+
 // The most that one request could save with each set, or `infeasible`.
 pub inline fn Bounds.most_saved(self, one: Lane<N>) -> [N; per_block] {
+  claim @are_hopes(result, one)
+
   var saved = [N.infeasible; per_block]
   for k in 0..per_block { saved[k] = most_saved(one, @get(k)) }
   saved
@@ -232,11 +362,24 @@ pub inline fn Bounds.most_saved(self, one: Lane<N>) -> [N; per_block] {
 
 // A bit for each set that may have a request that `one` could share with.
 pub inline fn Bounds.may_share(self, one: Lane<N>) -> u32 {
+  claim every k in 0..per_block, other: Lane<Int>, rank: Int {
+    if @covers(k, other, rank) and saves_over<N>(ints(one), other, N.infeasible.int()) {
+      has_bit32(result, k)
+    }
+  }
+
   @occupied & masks.bitmask_x32(k => may_share(one, @get(k)))
 }
 
 // A bit for each set that may beat a request of this rank and saving, given what `most_saved` said.
 pub inline fn Bounds.may_beat(self, hopes: [N; per_block], saved: N, rank: N) -> u32 {
+  claim every k in 0..per_block, other: Lane<Int>, its_rank: Int {
+    if @covers(k, other, its_rank)
+        and (hopes[k] > saved or (hopes[k] == saved and its_rank <= rank.int())) {
+      has_bit32(result, k)
+    }
+  }
+
   more = saved + N.one
   @occupied
     & masks.bitmask_x32(k => hopes[k] >= if N.from_small(@rank[k]) > rank { more } else { saved })

@@ -47,8 +47,18 @@ spec fn Frame.is_instant_of(self, instant: Instant<Int>, time: Int) -> Bool {
 }
 
 pub spec fn apart(from: Place<Int>, to: Place<Int>) -> Int {
+  opaque
+
   max(max(from.u - to.u, to.u - from.u), max(from.v - to.v, to.v - from.v))
 }
+
+pub proof fn no_shortcut(from: Place<Int>, via: Place<Int>, to: Place<Int>) {
+  claim apart(from, to) <= apart(from, via) + apart(via, to)
+  claim apart(from, via) == apart(via, from) and apart(via, to) == apart(to, via)
+}
+
+// Whether a lane's direct drive is the one between its places.
+pub spec fn is_whole(lane: Lane<Int>) -> Bool { lane.direct == apart(lane.pickup, lane.dropoff) }
 
 spec fn arrives_by(start: Instant<Int>, blocks: Int, limit: Instant<Int>) -> Bool {
   start.ticks + Int(start.seconds > limit.seconds) + blocks <= limit.ticks
