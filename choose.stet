@@ -52,6 +52,8 @@ type Worker<N: Width> {
 }
 
 fn choose<N: Width>(team: Team, frame: Frame, requests: [Request]) -> List<u32> {
+  proved require frame.suits<N>() and every request in requests { frame.covers(request) }
+
   all = Tree<N>.new(frame, requests, layout.for_choosing)
   var workers = parallel.filled_by(team.workers, share => Worker {
     waiting: Pool<N>.new(all),

@@ -34,6 +34,8 @@ fn pairs_by(wave: Wave, service: Service, requests: [Request]) -> List<Pair> {
 const blank = Pair { a: 0, b: 0, seconds_saved: 0 }
 
 fn pairs_in<N: Width>(wave: Wave, frame: Frame, requests: [Request]) -> List<Pair> {
+  proved require frame.suits<N>() and every request in requests { frame.covers(request) }
+
   per_wave = wave.jobs * wave.rows_per_job
   var jobs = List.filled(min(wave.jobs, requests.size.ceil_div(wave.rows_per_job)), Job<N> {})
   var pairs = List<Pair>(), written = 0, start = 0

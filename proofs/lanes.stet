@@ -24,6 +24,8 @@ spec fn Frame.has(self, point: Point) -> Bool {
 pub spec fn Frame.is_lane_of(self, lane: Lane<Int>, request: Request) -> Bool {
   opaque
 
+  claim if result { is_whole(lane) }
+
   pace = @service.seconds_per_block
   @covers(request)
     and @is_place_of(lane.pickup, request.pickup)
@@ -55,6 +57,21 @@ pub spec fn apart(from: Place<Int>, to: Place<Int>) -> Int {
 pub proof fn no_shortcut(from: Place<Int>, via: Place<Int>, to: Place<Int>) {
   claim apart(from, to) <= apart(from, via) + apart(via, to)
   claim apart(from, via) == apart(via, from) and apart(via, to) == apart(to, via)
+}
+
+// Stands in for the lane of a slot that doesn't exist.
+pub spec fn nowhere() -> Lane<Int> {
+  (place, instant) = (Place<Int> { u: 0, v: 0 }, Instant<Int> { ticks: 0, seconds: 0 })
+  Lane {
+    pickup: place,
+    dropoff: place,
+    direct: 0,
+    longest_ride: 0,
+    earliest: instant,
+    latest: instant,
+    deadline: instant,
+    seats: 0,
+  }
 }
 
 // Whether a lane's direct drive is the one between its places.
