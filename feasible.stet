@@ -3,25 +3,32 @@
 // A request's row is its pairs with later requests. Threads find a wave of rows in a compact form,
 // and then write them into place, so that little memory is needed besides the list itself.
 
+part proofs/feasible
+
 import masks
 import parallel
 import sorted/numbers
-import ./lanes { Frame, Lane, Width, each_bit, per_block }
+import ./lanes { Frame, Lane, Width, each_bit, ints, per_block }
 import ./layout
+import ./promises
 import ./request { Request, Service }
-import ./tree { Tree }
+import ./tree { Tree, per_group }
 
 // Two requests whose limits all hold on some route. The saving may be 0 or negative.
 pub data Pair { a: Size, b: Size, seconds_saved: Int }
 
 // Returns each feasible pair once, with a < b, in order of a and then b.
 pub fn feasible_pairs(service: Service, requests: [Request]) -> List<Pair> {
+  claim promises.lists_pairs(service, requests, result, 0, requests.size)
+
   pairs_by(Wave { jobs: 32, rows_per_job: 64 }, service, requests)
 }
 
 data Wave { jobs: Size where it > 0, rows_per_job: Size where it > 0 }
 
 fn pairs_by(wave: Wave, service: Service, requests: [Request]) -> List<Pair> {
+  claim promises.lists_pairs(service, requests, result, 0, requests.size)
+
   if requests.size < 2 { return [] }
   frame = Frame.new(service, requests)
   if frame.fits_16_bits() {
@@ -35,11 +42,18 @@ const blank = Pair { a: 0, b: 0, seconds_saved: 0 }
 
 fn pairs_in<N: Width>(wave: Wave, frame: Frame, requests: [Request]) -> List<Pair> {
   proved require frame.suits<N>() and every request in requests { frame.covers(request) }
+  claim promises.lists_pairs(frame.service, requests, result, 0, requests.size)
 
   per_wave = wave.jobs * wave.rows_per_job
   var jobs = List.filled(min(wave.jobs, requests.size.ceil_div(wave.rows_per_job)), Job<N> {})
   var pairs = List<Pair>(), written = 0, start = 0
   while start < requests.size {
+    invariant (jobs.size > 0 or requests.is_empty())
+      and 0 <= start <= requests.size
+      and 0 <= written <= pairs.size
+      and (start > 0 or written == 0)
+    invariant promises.lists_pairs(frame.service, requests, pairs[..written], 0, start)
+
     // A row has no use for earlier requests, so the tree is remade once half of them are behind.
     later = Tree<N>.new(frame, requests[start..], layout.for_listing)
     slots = later.slots()
@@ -49,20 +63,37 @@ fn pairs_in<N: Width>(wave: Wave, frame: Frame, requests: [Request]) -> List<Pai
     }
 
     rows = slots.first_items(max(slots.size / 2, per_wave))
-    for these in rows.chunks(per_wave) {
-      find_rows(later, these, edit jobs)
-      var ends: List<Int> = [written]
-      for job in jobs {
-        written += job.found.size
-        ends.push(written)
-      }
+    var first = 0
+    while first < rows.size {
+      invariant jobs.size > 0 and 0 <= written <= pairs.size and 0 <= first <= rows.size
+      invariant promises.lists_pairs(frame.service, requests, pairs[..written], 0, start + first)
 
-      pairs.grow_to(written, blank)
-      parallel.parts(
-        edit pairs,
-        ends,
-        (k, edit part) => jobs[k].write(frame.service, start, edit part),
+      these = rows[first..].first_items(per_wave)
+      find_rows(later, these, edit jobs)
+      spec before = pairs[..written]
+      written = write_rows(frame.service, start, jobs, written, edit pairs)
+      proof lists_a_wave(
+        frame.service,
+        requests,
+        start,
+        later,
+        these,
+        start + first,
+        jobs,
+        pairs[before.size..written],
+        jobs.size,
       )
+      proof joins_lists(
+        frame.service,
+        requests,
+        before,
+        pairs[before.size..written],
+        0,
+        start + first,
+        start + first + these.size,
+      )
+      prove pairs[..written] == before + pairs[before.size..written]
+      first += these.size
     }
 
     start += rows.size
@@ -72,8 +103,44 @@ fn pairs_in<N: Width>(wave: Wave, frame: Frame, requests: [Request]) -> List<Pai
   pairs
 }
 
+// Writes the jobs' rows from `from` on, one job after another, and returns where they end.
+fn write_rows<N: Width>(
+  service: Service,
+  start: Size,
+  jobs: [Job<N>],
+  from: Size,
+  edit pairs: List<Pair>,
+) -> Size {
+  proved require from <= pairs.size
+  claim from <= result <= pairs.size
+    and result == from + found_by(jobs)
+    and pairs[..from] == (old pairs)[..from]
+  claim every k in 0..jobs.size { has_written(service, start, jobs, k, pairs[from..result]) }
+
+  var ends: List<Int> = [from], end = from
+  for done, job in jobs {
+    invariant ends.size == done + 1 and end == from + found_by(jobs[..done])
+    invariant every k in 0..ends.size { ends[k] == from + found_by(jobs[..k]) }
+
+    end += job.found.size
+    ends.push(end)
+  }
+
+  pairs.grow_to(end, blank)
+  parallel.parts(edit pairs, ends, (k, edit part) => {
+    invariant pairs[..from] == (old pairs)[..from]
+    invariant every j in 0..k { has_written(service, start, jobs, j, pairs[from..end]) }
+
+    jobs[k].write(service, start, edit part)
+  })
+
+  end
+}
+
 // Returns a little more than the number of pairs, going by a sample of the rows.
 fn estimate<N: Width>(all: Tree<N>, slots: [u32], edit jobs: [Job<N>]) -> Size {
+  proved require all.has_bounds() and every slot in slots { slot < all.size }
+
   one_in = 64
   find_rows(
     all,
@@ -85,10 +152,15 @@ fn estimate<N: Width>(all: Tree<N>, slots: [u32], edit jobs: [Job<N>]) -> Size {
 
 // Divides some rows among the jobs, in order.
 fn find_rows<N: Width>(all: Tree<N>, slots: [u32], edit jobs: [Job<N>]) {
+  proved require all.has_bounds() and every slot in slots { slot < all.size }
+  claim every k, job in jobs { job.has_share(all, slots, k, jobs.size) }
+
   count = jobs.size
-  jobs.parallel_each(
-    (k, edit job) => job.find(all, slots[k * slots.size / count..(k + 1) * slots.size / count])
-  )
+  jobs.parallel_each((k, edit job) => {
+    invariant every j in 0..k { jobs[j].has_share(all, slots, j, count) }
+
+    job.find(all, slots[k * slots.size / count..(k + 1) * slots.size / count])
+  })
 }
 
 // A few rows, and the space to find them in.
@@ -108,60 +180,176 @@ data Hit<N> { saved: [N; per_block], block: u32, lanes: u32 }
 
 // Each stage has a loop of its own, so that the vector code doesn't wait on the others' branches.
 simd fn Job.find(edit self, all: Tree<N>, slots: [u32]) {
+  proved require all.has_bounds() and every slot in slots { slot < all.size }
+  claim are_rows(all, slots, @rows, @found)
+
   @rows.clear()
   @found.clear()
-  for slot in slots {
+  for done, slot in slots {
+    invariant are_rows(all, slots[..done], @rows, @found)
+
     (one, index) = (all.lane(slot), all.index(slot))
-    find_nearby(all, one, edit @nearby)
+    find_nearby(all, one, proof_only(slot), edit @nearby)
 
     @hits.grow_to(@nearby.size, Hit { saved: [N.infeasible; per_block], block: 0, lanes: 0 })
-    edit hits = @hits[..]
-    var hit_count = 0, size = 0
-    for block in @nearby {
-      saved = all.blocks[block].savings(one, all.spare_seats(one))
-      indexes = all.indexes.chunk(block, per_block)
-      is_later = masks.bitmask_x32(k => indexes[k] > index)
-      partners = is_later & masks.bitmask_x32(k => saved[k] != N.infeasible)
-      hits[hit_count] = Hit { saved, block, lanes: partners }
-      hit_count += Int(partners != 0)
-      size += partners.count_ones()
-    }
+    (hit_count, size) = try_blocks(all, one, index, proof_only(slot), @nearby, edit @hits[..])
 
+    spec (rows_before, found_before) = (@rows, @found)
     @rows.push(Row { index, size })
     @found.grow_by(size, 0)
     edit row = @found[@found.size - size..]
-    gather(all, hits[..hit_count], edit row)
+    gather(all, proof_only(slot), @hits[..hit_count], edit row)
+    spec unsorted = row
     numbers.sort_u64s(edit row)
+    proof sorting_makes_a_row(all, slot, unsorted, row)
+    prove @rows[..@rows.size - 1] == rows_before and @found[..@found.size - size] == found_before
+    prove slots[..done + 1][..done] == slots[..done]
   }
+}
+
+// Keeps a hit for each block that has a partner. Returns the numbers of hits and of partners.
+inline fn try_blocks<N: Width>(
+  all: Tree<N>,
+  one: Lane<N>,
+  index: u32,
+  slot: ProofOnly<Size>,
+  nearby: [u32],
+  edit hits: [Hit<N>],
+) -> (Size, Size) {
+  proved require slot < all.size and ints(one) == all.lane_of(slot) and index == all.index_of(slot)
+  proved require is_nearby(all, slot, nearby, all.on_groups.size * per_group) and all.has_bounds()
+  claim result.0 <= hits.size and are_hits(all, slot, hits[..result.0], all.size)
+  claim result.1 == partners_in(hits[..result.0])
+
+  var hit_count = 0, size = 0
+  for done, block in nearby {
+    invariant 0 <= hit_count <= min(done, hits.size) and size == partners_in(hits[..hit_count])
+    invariant are_hits(
+      all,
+      slot,
+      hits[..hit_count],
+      if done < nearby.size { nearby[done] * per_block } else { all.size },
+    )
+
+    saved = all.savings(block, one)
+    indexes = all.indexes.chunk(block, per_block)
+    is_later = masks.bitmask_x32(k => indexes[k] > index)
+    partners = is_later & masks.bitmask_x32(k => saved[k] > N.infeasible)
+    hits[hit_count] = Hit { saved, block, lanes: partners }
+    prove is_hit(all, slot, hits[hit_count])
+    hit_count += Int(partners != 0)
+    size += partners.count_ones()
+  }
+
+  (hit_count, size)
 }
 
 // Lists the blocks that their bounds don't rule out.
-inline fn find_nearby<N: Width>(all: Tree<N>, one: Lane<N>, edit nearby: List<u32>) {
+inline fn find_nearby<N: Width>(
+  all: Tree<N>,
+  one: Lane<N>,
+  slot: ProofOnly<Size>,
+  edit nearby: List<u32>,
+) {
+  proved require all.has_bounds() and slot < all.size and ints(one) == all.lane_of(slot)
+  claim is_nearby(all, slot, nearby, all.on_groups.size * per_group)
+
   nearby.clear()
   for top, on_groups in all.on_groups {
-    each_bit(on_groups.may_share(one), k => {
+    invariant is_nearby(all, slot, nearby, top * per_group)
+
+    groups = on_groups.may_share(one)
+    prove every other in 0..all.size {
+      if other / per_group / per_block == top and is_feasible(all, slot, other) {
+        has_bit32(groups, other / per_group % per_block)
+      }
+    } by {
+      all.saves_in_ticks(slot, other)
+      prove all.is_under_group(all.on_groups, other)
+    }
+
+    each_bit(groups, k => {
+      invariant is_nearby(all, slot, nearby, (top * per_block + k) * per_block)
+
       group = top * per_block + k
-      each_bit(all.on_blocks[group].may_share(one), at => nearby.push(u32(group * per_block + at)))
+      blocks = all.on_blocks[group].may_share(one)
+      prove every other in 0..all.size {
+        if other / per_group == group and is_feasible(all, slot, other) {
+          has_bit32(blocks, other / per_block % per_block)
+        }
+      } by {
+        all.saves_in_ticks(slot, other)
+        prove all.is_under_block(all.on_blocks, other)
+      }
+
+      each_bit(blocks, at => {
+        invariant is_nearby(all, slot, nearby, group * per_block + at)
+
+        nearby.push(u32(group * per_block + at))
+      })
     })
   }
 }
 
-inline fn gather<N: Width>(all: Tree<N>, hits: [Hit<N>], edit row: [u64]) {
+inline fn gather<N: Width>(all: Tree<N>, slot: ProofOnly<Size>, hits: [Hit<N>], edit row: [u64]) {
+  proved require are_hits(all, slot, hits, all.size) and row.size == partners_in(hits)
+  claim gathers(all, slot, row, all.size)
+
   var at = 0
-  for hit in hits {
+  for done, hit in hits {
+    invariant at == partners_in(hits[..done]) and 0 <= at <= row.size
+    invariant gathers(
+      all,
+      slot,
+      row[..at],
+      if done < hits.size { hits[done].block * per_block } else { all.size },
+    )
+
     indexes = all.indexes.chunk(hit.block, per_block)
+    spec var next = 0
     each_bit(hit.lanes, k => {
-      row[at] = (u64(indexes[k]) << 32) | u64(u32.wrap(hit.saved[k].int()))
+      invariant 0 <= next <= k and every j in next..k { not has_bit32(hit.lanes, j) }
+      invariant 0 <= at <= row.size
+        and at + bits_from(hit.lanes, next) == partners_in(hits[..done + 1])
+      invariant gathers(all, slot, row[..at], hit.block * per_block + next)
+
+      proof skips_clear_bits(hit.lanes, next, k)
+      prove gathers(all, slot, row[..at], hit.block * per_block + k)
+      row[at] = entry(indexes[k], hit.saved[k].int())
+      proof gathers_one_more(all, slot, row[..at], hit.block * per_block + k, row[at])
+      prove row[..at + 1] == row[..at] + [row[at]]
       at += 1
+      spec next = k + 1
     })
+
+    proof skips_clear_bits(hit.lanes, next, per_block)
+    prove gathers(all, slot, row[..at], (hit.block + 1) * per_block)
   }
+}
+
+inline fn entry(partner: u32, saved: Int) -> u64 {
+  claim partner_in(result) == partner
+  claim if i32.min_value() <= saved <= i32.max_value() { saved_in(result) == saved }
+
+  (u64(partner) << 32) | u64(u32.wrap(saved))
 }
 
 // Its indexes count from `start` in the batch.
 fn Job.write(self, service: Service, start: Size, edit pairs: [Pair]) {
+  claim if pairs.size == @found.size == @rows.sum(row => row.size) {
+    are_written(service, start, @rows, @found, pairs)
+  }
+
   var at = 0
-  for row in @rows {
+  for done, row in @rows {
+    invariant at == @rows[..done].sum(each => each.size) and at <= min(pairs.size, @found.size)
+    invariant are_written(service, start, @rows[..done], @found[..at], pairs[..at])
+
+    spec before = pairs[..at]
     for k in at..at + row.size {
+      invariant k <= min(pairs.size, @found.size) and pairs[..at] == before
+      invariant every j in at..k { is_written(service, start, row.index, @found[j], pairs[j]) }
+
       pairs[k] = Pair {
         a: start + row.index,
         b: start + Int(@found[k] >> 32),

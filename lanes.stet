@@ -342,9 +342,13 @@ pub inline fn Block.savings(self, one: Lane<N>, spare_seats: N) -> [N; per_block
   saved
 }
 
-pub inline fn each_bit(mask: u32, visit: fn(masks.Lane32)) {
+pub inline fn each_bit(mask: u32, visit: fn(Int)) {
   var left = mask
   while left != 0 {
+    invariant every k in 0..per_block {
+      has_bit32(left, k) == (has_bit32(mask, k) and k >= left.trailing_zeros())
+    }
+
     visit(left.trailing_zeros())
     left &= left - 1
   }

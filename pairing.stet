@@ -161,5 +161,7 @@ fn Plan.pair_for(self, index: Size) -> Pair? {
 // there once, with a < b, in order of a and then b. In a crowd, that can be nearly all n(n - 1)/2
 // of them.
 pub fn feasible_pairs(service: Service, requests: [Request]) -> List<Pair> {
+  claim promises.lists_pairs(service, requests, result, 0, requests.size)
+
   feasible.feasible_pairs(service, requests)
 }

@@ -1,6 +1,7 @@
 // The terms that the package's claims are written in. None of this is compiled, and it calls none
 // of the code that it judges.
 
+import ./feasible { Pair }
 import ./pair { Refusal }
 import ./request { Point, Request, Service }
 import ./route { Breach, Order, Ride }
@@ -151,6 +152,37 @@ pub proof fn orders_mirror(service: Service, a: Request, b: Request) {
   claim is_possible(service, a, b, :baba) == is_possible(service, b, a, :abab)
   claim is_feasible(service, a, b) == is_feasible(service, b, a)
   claim blocks_saved(service, a, b) == blocks_saved(service, b, a)
+}
+
+// Whether a pair is two of the batch's requests that pass the plain check, with their true saving.
+pub spec fn is_feasible_pair(service: Service, requests: [Request], listed: Pair) -> Bool {
+  listed.a < listed.b < requests.size
+    and is_feasible(service, requests[listed.a], requests[listed.b])
+    and listed.seconds_saved == seconds_saved(service, requests[listed.a], requests[listed.b])
+}
+
+// Whether a list is exactly the feasible pairs whose earlier request is in `from..to`, each once
+// and in order.
+pub spec fn lists_pairs(
+  service: Service,
+  requests: [Request],
+  pairs: [Pair],
+  from: Int,
+  to: Int,
+) -> Bool {
+  opaque
+
+  (every listed in pairs {
+    from <= listed.a < to and is_feasible_pair(service, requests, listed)
+  })
+    and (every b in 0..requests.size, a in max(from, 0)..min(to, b) {
+      if is_feasible(service, requests[a], requests[b]) {
+        any listed in pairs { listed.a == a and listed.b == b }
+      }
+    })
+    and every later in 0..pairs.size, at in 0..later {
+      (pairs[at].a, pairs[at].b) < (pairs[later].a, pairs[later].b)
+    }
 }
 
 // The seconds by which two rides miss the limit that a breach names. It's none unless a car can

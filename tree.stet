@@ -138,6 +138,19 @@ pub inline fn Tree.index(self, slot: Size) -> u32 { @indexes[slot] }
 
 pub inline fn Tree.spare_seats(self, one: Lane<N>) -> N { N.from_large(@car_seats) - one.seats }
 
+// What one request saves with each of a block's.
+pub inline fn Tree.savings(self, block: Size, one: Lane<N>) -> [N; per_block] {
+  claim every slot in 0..@size {
+    if ints(one) == @lane_of(slot) { @are_savings(result, slot, block) }
+  } by {
+    prove every k in 0..per_block {
+      @lane_of(block * per_block + k) == ints(@blocks[block].get(k))
+    }
+  }
+
+  @blocks[block].savings(one, @spare_seats(one))
+}
+
 // The slot of each request.
 pub fn Tree.slots(self) -> List<u32> {
   claim result.size == @size

@@ -24,6 +24,14 @@ pub spec fn Tree.lane_of(self, slot: Int) -> Lane<Int> { lane_in(@blocks, slot) 
 
 pub spec fn Tree.index_of(self, slot: Int) -> Int { @indexes.get(slot) else 0 }
 
+pub spec fn Tree.slot_of(self, index: Int) -> Int {
+  opaque
+
+  claim if 0 <= index < @size { 0 <= result < @size and @index_of(result) == index }
+
+  @indexes[..@size].find_where(each => each == index) else 0
+}
+
 pub spec fn Tree.rank_of(self, index: Int) -> Int { shifted(index, @rank_shift) }
 
 // The blocks that two slots' requests save together, or `infeasible`.
@@ -32,6 +40,14 @@ pub spec fn Tree.saved(self, slot: Int, other: Int) -> Int {
 
   one = @lane_of(slot)
   lanes.answer<N>(one, @lane_of(other), N.from_large(@car_seats).int() - one.seats)
+}
+
+pub spec fn Tree.are_savings(self, saved: [N; per_block], slot: Int, block: Int) -> Bool {
+  opaque
+
+  0 <= block < @blocks.size and every other in block * per_block..(block + 1) * per_block {
+    saved[other % per_block].int() == @saved(slot, other)
+  }
 }
 
 spec fn is_layout(indexes: [u32], size: Int) -> Bool {
@@ -116,4 +132,20 @@ pub proof fn Tree.rises(self, slot: Int, later: Int) {
 
 pub proof fn Tree.ranks_rise(self, index: Int, later: Int) {
   claim if 0 <= index <= later <= 0xffff_ffff { @rank_of(index) <= @rank_of(later) }
+}
+
+pub proof fn Tree.indexes_differ(self, slot: Int, other: Int) {
+  claim if 0 <= slot < @size { @index_of(slot) < @size } else { @index_of(slot) == 0 }
+  claim if 0 <= slot < @size and 0 <= other < @size and slot != other {
+    @index_of(slot) != @index_of(other)
+  }
+}
+
+// A pair that's feasible is one that the bounds' claims are about.
+pub proof fn Tree.saves_in_ticks(self, slot: Int, other: Int) {
+  require 0 <= slot < @size, 0 <= other < @size
+  claim if @saved(slot, other) > N.infeasible.int() {
+    bounds.saves_over<N>(@lane_of(slot), @lane_of(other), N.infeasible.int())
+      and @saved(slot, other) == lanes.saved_in_ticks<N>(@lane_of(slot), @lane_of(other))
+  }
 }

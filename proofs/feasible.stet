@@ -1,0 +1,351 @@
+// Why the list has each feasible pair once, in order, and nothing else.
+
+part of feasible
+
+spec fn is_feasible<N: Width>(all: Tree<N>, slot: Int, other: Int) -> Bool {
+  all.saved(slot, other) > N.infeasible.int()
+}
+
+// Whether some blocks are in order, and hold all of a request's feasible pairs before block `end`.
+spec fn is_nearby<N: Width>(all: Tree<N>, slot: Int, blocks: [u32], end: Int) -> Bool {
+  (every later in 0..blocks.size, at in 0..later { blocks[at] < blocks[later] })
+    and (every block in blocks { block < end })
+    and every other in 0..min(end * per_block, all.size) {
+      if is_feasible(all, slot, other) {
+        any block in blocks { block == other / per_block }
+      }
+    }
+}
+
+// Whether a pair belongs in the row of `slot`.
+spec fn is_partner<N: Width>(all: Tree<N>, slot: Int, other: Int) -> Bool {
+  0 <= other < all.size
+    and all.index_of(other) > all.index_of(slot)
+    and is_feasible(all, slot, other)
+}
+
+spec fn is_hit<N: Width>(all: Tree<N>, slot: Int, hit: Hit<N>) -> Bool {
+  all.are_savings(hit.saved, slot, hit.block)
+    and every other in hit.block * per_block..(hit.block + 1) * per_block {
+      has_bit32(hit.lanes, other % per_block) == is_partner(all, slot, other)
+    }
+}
+
+// Whether some hits are in order, and hold all of a row's partners before the slot `end`.
+spec fn are_hits<N: Width>(all: Tree<N>, slot: Int, hits: [Hit<N>], end: Int) -> Bool {
+  (every later in 0..hits.size, at in 0..later { hits[at].block < hits[later].block })
+    and (every hit in hits { hit.block * per_block < end and is_hit(all, slot, hit) })
+    and every other in 0..end {
+      if is_partner(all, slot, other) {
+        any hit in hits { hit.block == other / per_block }
+      }
+    }
+}
+
+spec fn partners_in<N: Width>(hits: [Hit<N>]) -> Int { hits.sum(hit => hit.lanes.count_ones()) }
+
+spec fn bits_from(mask: u32, k: Int) -> Int {
+  opaque
+
+  claim if k == 0 { result == mask.count_ones() }
+
+  if 0 <= k < per_block { (mask >> k).count_ones() } else { 0 }
+}
+
+proof fn skips_clear_bits(mask: u32, from: Int, to: Int) {
+  require 0 <= from <= to <= per_block, every k in from..to { not has_bit32(mask, k) }
+  decreases to - from
+  claim bits_from(mask, from) == Int(has_bit32(mask, to)) + bits_from(mask, to + 1)
+  claim if to == per_block { bits_from(mask, from) == 0 }
+
+  counts_one_bit(mask, from)
+  if from < to { skips_clear_bits(mask, from + 1, to) }
+}
+
+proof fn counts_one_bit(mask: u32, k: Int) {
+  require 0 <= k <= per_block
+  claim bits_from(mask, k) == Int(has_bit32(mask, k)) + bits_from(mask, k + 1) by { cases k }
+}
+
+spec fn partner_in(item: u64) -> Int {
+  opaque
+
+  item >> 32
+}
+
+spec fn saved_in(item: u64) -> Int {
+  opaque
+
+  i32.wrap(item)
+}
+
+spec fn is_entry<N: Width>(all: Tree<N>, slot: Int, other: Int, item: u64) -> Bool {
+  partner_in(item) == all.index_of(other) and saved_in(item) == all.saved(slot, other)
+}
+
+// Whether there's one item for each of a row's partners before the slot `end`, and no others.
+spec fn gathers<N: Width>(all: Tree<N>, slot: Int, items: [u64], end: Int) -> Bool {
+  items.all_distinct(item => partner_in(item))
+    and (every item in items {
+      any other in 0..end {
+        is_partner(all, slot, other) and is_entry(all, slot, other, item)
+      }
+    })
+    and every other in 0..end {
+      if is_partner(all, slot, other) {
+        any item in items { is_entry(all, slot, other, item) }
+      }
+    }
+}
+
+proof fn gathers_one_more<N: Width>(all: Tree<N>, slot: Int, items: [u64], other: Int, item: u64) {
+  require gathers(all, slot, items, other),
+    is_partner(all, slot, other),
+    is_entry(all, slot, other, item)
+  claim gathers(all, slot, items + [item], other + 1)
+
+  prove every before in 0..other { all.index_of(before) != all.index_of(other) } by {
+    all.indexes_differ(before, other)
+  }
+}
+
+spec fn is_row<N: Width>(all: Tree<N>, slot: Int, items: [u64]) -> Bool {
+  opaque
+
+  gathers(all, slot, items, all.size) and every later in 0..items.size, at in 0..later {
+    partner_in(items[at]) < partner_in(items[later])
+  }
+}
+
+proof fn sorting_makes_a_row<N: Width>(all: Tree<N>, slot: Int, items: [u64], sorted: [u64]) {
+  require gathers(all, slot, items, all.size), is_permutation(sorted, items)
+  require every at in 1..sorted.size { sorted[at - 1] <= sorted[at] }
+  claim is_row(all, slot, sorted)
+
+  permutation_distinct(sorted, items, item => partner_in(item))
+  permutation_has_same_items(sorted, items)
+  prove every later in 0..sorted.size, at in 0..later { sorted[at] <= sorted[later] }
+  prove gathers(all, slot, sorted, all.size)
+}
+
+// Whether `found` is the rows of these slots, one after another.
+spec fn are_rows<N: Width>(all: Tree<N>, slots: [u32], rows: [Row], found: [u64]) -> Bool {
+  decreases rows.size
+  claim if result { found.size == rows.sum(row => row.size) }
+
+  row = rows.last() else return slots.is_empty() and found.is_empty()
+  slot = slots.last() else return false
+  at = found.size - row.size
+  at >= 0
+    and row.index == all.index_of(slot)
+    and is_row(all, slot, found[at..])
+    and are_rows(all, slots[..slots.size - 1], rows[..rows.size - 1], found[..at])
+}
+
+// Where the share of job k begins, of some rows that are divided among `count` jobs.
+spec fn share_start(rows: Int, k: Int, count: Int) -> Int {
+  if count > 0 { k * rows / count } else { 0 }
+}
+
+spec fn Job.has_share(self, all: Tree<N>, slots: [u32], k: Int, count: Int) -> Bool {
+  (from, to) = (share_start(slots.size, k, count), share_start(slots.size, k + 1, count))
+  0 <= from <= to <= slots.size and are_rows(all, slots[from..to], @rows, @found)
+}
+
+spec fn is_written(service: Service, start: Int, index: Int, item: u64, pair: Pair) -> Bool {
+  pair.a == start + index
+    and pair.b == start + partner_in(item)
+    and pair.seconds_saved == saved_in(item) * service.seconds_per_block
+}
+
+spec fn are_written(
+  service: Service,
+  start: Int,
+  rows: [Row],
+  found: [u64],
+  pairs: [Pair],
+) -> Bool {
+  decreases rows.size
+
+  row = rows.last() else return found.is_empty() and pairs.is_empty()
+  at = found.size - row.size
+  at >= 0
+    and pairs.size == found.size
+    and (every k in at..found.size { is_written(service, start, row.index, found[k], pairs[k]) })
+    and are_written(service, start, rows[..rows.size - 1], found[..at], pairs[..at])
+}
+
+spec fn found_by<N: Width>(jobs: [Job<N>]) -> Int { jobs.sum(job => job.found.size) }
+
+// Whether job k's rows are in their place in a wave's pairs.
+spec fn has_written<N: Width>(
+  service: Service,
+  start: Int,
+  jobs: [Job<N>],
+  k: Int,
+  pairs: [Pair],
+) -> Bool {
+  job = jobs.get(k) else return false
+  (from, to) = (found_by(jobs[..k]), found_by(jobs[..k + 1]))
+  0 <= from <= to <= pairs.size
+    and (job.found.size != job.rows.sum(row => row.size)
+      or are_written(service, start, job.rows, job.found, pairs[from..to]))
+}
+
+// Whether a tree has the requests from `start` on, and these are the slots of those from `first`
+// on.
+spec fn are_slots<N: Width>(
+  service: Service,
+  requests: [Request],
+  start: Int,
+  all: Tree<N>,
+  slots: [u32],
+  first: Int,
+) -> Bool {
+  0 <= start <= requests.size
+    and all.size == requests.size - start
+    and all.stands_for(service, requests[start..])
+    and every at, slot in slots { slot < all.size and start + all.index_of(slot) == first + at }
+}
+
+proof fn joins_lists(
+  service: Service,
+  requests: [Request],
+  one: [Pair],
+  other: [Pair],
+  from: Int,
+  middle: Int,
+  to: Int,
+) {
+  require from <= middle <= to
+  require promises.lists_pairs(service, requests, one, from, middle),
+    promises.lists_pairs(service, requests, other, middle, to)
+  claim promises.lists_pairs(service, requests, one + other, from, to)
+}
+
+proof fn lists_a_row<N: Width>(
+  service: Service,
+  requests: [Request],
+  start: Int,
+  all: Tree<N>,
+  slot: u32,
+  a: Int,
+  found: [u64],
+  pairs: [Pair],
+) {
+  require are_slots(service, requests, start, all, [slot], a),
+    is_row(all, slot, found),
+    pairs.size == found.size
+  require every k in 0..found.size {
+    is_written(service, start, all.index_of(slot), found[k], pairs[k])
+  }
+
+  claim promises.lists_pairs(service, requests, pairs, a, a + 1)
+
+  unfold is_row(all, slot, found)
+  unfold all.stands_for(service, requests[start..])
+  prove start + all.index_of(slot) == a and slot < all.size
+  prove every k in 0..pairs.size { promises.is_feasible_pair(service, requests, pairs[k]) }
+  prove every b in a + 1..requests.size {
+    if promises.is_feasible(service, requests[a], requests[b]) {
+      any pair in pairs { pair.a == a and pair.b == b }
+    }
+  } by {
+    other = all.slot_of(b - start)
+    prove is_partner(all, slot, other)
+  }
+}
+
+proof fn lists_a_job<N: Width>(
+  service: Service,
+  requests: [Request],
+  start: Int,
+  all: Tree<N>,
+  slots: [u32],
+  first: Int,
+  rows: [Row],
+  found: [u64],
+  pairs: [Pair],
+) {
+  require are_slots(service, requests, start, all, slots, first)
+  require are_rows(all, slots, rows, found), are_written(service, start, rows, found, pairs)
+  decreases rows.size
+  claim promises.lists_pairs(service, requests, pairs, first, first + slots.size)
+
+  if rows.last() is some(row) {
+    (last, at) = (slots.size - 1, found.size - row.size)
+    lists_a_job(
+      service,
+      requests,
+      start,
+      all,
+      slots[..last],
+      first,
+      rows[..rows.size - 1],
+      found[..at],
+      pairs[..at],
+    )
+    lists_a_row(service, requests, start, all, slots[last], first + last, found[at..], pairs[at..])
+    joins_lists(
+      service,
+      requests,
+      pairs[..at],
+      pairs[at..],
+      first,
+      first + last,
+      first + slots.size,
+    )
+    prove pairs[..at] + pairs[at..] == pairs
+  }
+}
+
+// What the first `count` jobs have written.
+proof fn lists_a_wave<N: Width>(
+  service: Service,
+  requests: [Request],
+  start: Int,
+  all: Tree<N>,
+  slots: [u32],
+  first: Int,
+  jobs: [Job<N>],
+  pairs: [Pair],
+  count: Int,
+) {
+  require are_slots(service, requests, start, all, slots, first), 0 <= count <= jobs.size
+  require every k, job in jobs {
+    job.has_share(all, slots, k, jobs.size) and has_written(service, start, jobs, k, pairs)
+  }
+
+  decreases count
+  claim found_by(jobs[..count]) <= pairs.size
+    and promises.lists_pairs(
+      service,
+      requests,
+      pairs[..found_by(jobs[..count])],
+      first,
+      first + share_start(slots.size, count, jobs.size),
+    )
+
+  if count > 0 {
+    job = jobs[count - 1]
+    (from, to) =
+      (share_start(slots.size, count - 1, jobs.size), share_start(slots.size, count, jobs.size))
+    (at, end) = (found_by(jobs[..count - 1]), found_by(jobs[..count]))
+    prove job.has_share(all, slots, count - 1, jobs.size)
+      and has_written(service, start, jobs, count - 1, pairs)
+    lists_a_wave(service, requests, start, all, slots, first, jobs, pairs, count - 1)
+    lists_a_job(
+      service,
+      requests,
+      start,
+      all,
+      slots[from..to],
+      first + from,
+      job.rows,
+      job.found,
+      pairs[at..end],
+    )
+    joins_lists(service, requests, pairs[..at], pairs[at..end], first, first + from, first + to)
+    prove pairs[..at] + pairs[at..end] == pairs[..end]
+  }
+}
