@@ -343,17 +343,19 @@ inline fn most_saved_from<N: Width>(first: N, second: N, pickups: N, across: N, 
 }
 
 // Whether `one` saves no more with any request that a lane covers than that lane's hope.
-pub spec fn Bounds.are_hopes(self, hopes: [N; per_block], one: Lane<N>) -> Bool {
+pub spec fn Bounds.are_hopes(self, hopes: [N; per_block], one: Lane<Int>) -> Bool {
+  opaque
+
   every k in 0..per_block, other: Lane<Int>, rank: Int {
-    if @covers(k, other, rank) and saves_over<N>(ints(one), other, N.infeasible.int()) {
-      not saves_over<N>(ints(one), other, hopes[k].int())
+    if @covers(k, other, rank) and saves_over<N>(one, other, N.infeasible.int()) {
+      not saves_over<N>(one, other, hopes[k].int())
     }
   }
 }
 
 // The most that one request could save with each set, or `infeasible`.
 pub inline fn Bounds.most_saved(self, one: Lane<N>) -> [N; per_block] {
-  claim @are_hopes(result, one)
+  claim @are_hopes(result, ints(one))
 
   var saved = [N.infeasible; per_block]
   for k in 0..per_block { saved[k] = most_saved(one, @get(k)) }

@@ -65,15 +65,19 @@ spec fn are_whole<N: Width>(blocks: [Block<N>], size: Int) -> Bool {
   every slot in 0..size { lanes.is_whole(lane_in(blocks, slot)) }
 }
 
-// Whether a slot's request is within its block's bound, in a list such as `on_blocks`.
+// Whether a slot's request is within the bound in lane k.
+pub spec fn Tree.is_under(self, sets: Bounds<N>, k: Int, slot: Int) -> Bool {
+  sets.covers(k, @lane_of(slot), @rank_of(@index_of(slot)))
+}
+
 pub spec fn Tree.is_under_block(self, on_blocks: [Bounds<N>], slot: Int) -> Bool {
-  on_blocks.get(slot / per_group) is some(set)
-    and set.covers(slot / per_block % per_block, @lane_of(slot), @rank_of(@index_of(slot)))
+  on_blocks.get(slot / per_group) is some(sets)
+    and @is_under(sets, slot / per_block % per_block, slot)
 }
 
 pub spec fn Tree.is_under_group(self, on_groups: [Bounds<N>], slot: Int) -> Bool {
-  on_groups.get(slot / per_group / per_block) is some(set)
-    and set.covers(slot / per_group % per_block, @lane_of(slot), @rank_of(@index_of(slot)))
+  on_groups.get(slot / per_group / per_block) is some(sets)
+    and @is_under(sets, slot / per_group % per_block, slot)
 }
 
 pub spec fn Tree.has_bounds(self) -> Bool {
