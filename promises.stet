@@ -185,6 +185,39 @@ pub spec fn lists_pairs(
     }
 }
 
+// Whether a request has a partner that saves it more than `other` would, or saves as much and is no
+// later in the batch.
+pub spec fn does_as_well(
+  service: Service,
+  requests: [Request],
+  one: Int,
+  partner: Int,
+  other: Int,
+) -> Bool {
+  a = requests.get(one) else return false
+  b = requests.get(partner) else return false
+  c = requests.get(other) else return false
+  (has, would) = (blocks_saved(service, a, b), blocks_saved(service, a, c))
+  partner != one and (has > would or (has == would and partner <= other))
+}
+
+// Whether partners are mutual and save something, and no two requests are kept apart unless one of
+// them does better. Only one choice is like that, and it's what taking the best pair first gives.
+pub spec fn is_best_first(service: Service, requests: [Request], partner_of: [u32]) -> Bool {
+  partner_of.size == requests.size
+    and (every one, partner in partner_of {
+      partner < requests.size
+        and partner_of[partner] == one
+        and (partner == one or blocks_saved(service, requests[one], requests[partner]) > 0)
+    })
+    and every a in 0..requests.size, b in 0..requests.size {
+      if a != b and blocks_saved(service, requests[a], requests[b]) > 0 {
+        does_as_well(service, requests, a, partner_of[a], b)
+          or does_as_well(service, requests, b, partner_of[b], a)
+      }
+    }
+}
+
 // The seconds by which two rides miss the limit that a breach names. It's none unless a car can
 // give them, nobody gets in early, and they keep each limit that a refusal would have named first.
 pub spec fn missed_by(

@@ -8,6 +8,7 @@ import cpu/simd512
 import ./bounds { Bound, Bounds }
 import ./lanes { Block, Frame, Lane, Width, ints, per_block }
 import ./layout
+import ./promises
 import ./request { Request, Service }
 
 pub type Tree<N: Width> {

@@ -38,6 +38,8 @@ pub spec fn Tree.rank_of(self, index: Int) -> Int { shifted(index, @rank_shift) 
 pub spec fn Tree.saved(self, slot: Int, other: Int) -> Int {
   opaque
 
+  claim result < 1 << 65
+
   one = @lane_of(slot)
   lanes.answer<N>(one, @lane_of(other), N.from_large(@car_seats).int() - one.seats)
 }
@@ -128,6 +130,22 @@ proof fn Tree.saves_plainly(self, frame: Frame, requests: [Request]) {
   }
 }
 
+pub proof fn Tree.saves_as_checked(
+  self,
+  service: Service,
+  requests: [Request],
+  slot: Int,
+  other: Int,
+) {
+  require @stands_for(service, requests), 0 <= slot < @size, 0 <= other < @size
+  claim @index_of(slot) < requests.size
+    and @index_of(other) < requests.size
+    and max(@saved(slot, other), 0) == max(
+      promises.blocks_saved(service, requests[@index_of(slot)], requests[@index_of(other)]),
+      0,
+    )
+}
+
 pub proof fn Tree.rises(self, slot: Int, later: Int) {
   claim if 0 <= slot <= later < @size and slot / per_block == later / per_block {
     @index_of(slot) <= @index_of(later)
@@ -152,4 +170,8 @@ pub proof fn Tree.saves_in_ticks(self, slot: Int, other: Int) {
     bounds.saves_over<N>(@lane_of(slot), @lane_of(other), N.infeasible.int())
       and @saved(slot, other) == lanes.saved_in_ticks<N>(@lane_of(slot), @lane_of(other))
   }
+}
+
+pub proof fn Tree.saving_is_mutual(self, slot: Int, other: Int) {
+  claim @saved(slot, other) == @saved(other, slot)
 }
