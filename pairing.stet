@@ -2,6 +2,8 @@
 
 pub module
 
+part proofs/pairing
+
 import ./choose
 import ./fare
 import ./pair
@@ -52,6 +54,8 @@ pub type Plan {
   requests: List<request.Packed>,
   trip_of: List<u32>,
 }
+  claim @trip_of.size == @requests.size and finds_trips(@trip_of, @shared)
+  claim promises.offers_best_first(@service, batch_of(@requests), @shared)
 
 const no_trip: u32 = 0xffff_ffff
 
@@ -78,50 +82,141 @@ Verdict is Shown {
 
 // Pairs up a batch of requests, the greatest saving first, and sends the rest alone.
 pub fn plan(service: Service, requests: [Request]) -> Plan {
-  claim result.service == service and result.requests.size == requests.size
-  claim every index in 0..requests.size { result.requests[index].unpacked() == requests[index] }
+  claim result.service == service and batch_of(result.requests) == requests
   claim every offer in result.shared { promises.is_rideable(service, requests, offer) }
   claim every offer in result.shared { promises.is_fairly_priced(service, requests, offer) }
   claim every offer in result.shared { promises.is_divided_in_proportion(service, requests, offer) }
   claim every offer in result.shared { promises.states_its_saving(service, requests, offer) }
   claim every offer in result.solo { promises.is_direct_ride(service, requests, offer) }
+  claim every index in result.too_large {
+    index < requests.size and requests[index].seats > service.seats
+  }
+
+  // Nobody is lost, or placed twice.
+  claim every index in 0..requests.size {
+    result.shared.count(offer => promises.is_on(offer, index))
+        + result.solo.count(alone => alone.stops[0].request == index)
+        + result.too_large.count(party => party == index)
+      == 1
+  }
+
+  claim promises.offers_best_first(service, requests, result.shared)
+
+  // No two passengers are sent alone who could have shared.
+  claim every one in result.solo, other in result.solo {
+    (a, b) = (one.stops[0].request, other.stops[0].request)
+    a == b or not promises.could_share(service, requests[a], requests[b])
+  } by {
+    promises.sharing_is_saving(
+      service,
+      requests[one.stops[0].request],
+      requests[other.stops[0].request],
+    )
+  }
+
+  claim result.shared.strictly_sorted((one, other) => one.a.request < other.a.request)
+  claim result.solo.strictly_sorted((one, other) => one.stops[0].request < other.stops[0].request)
+  claim result.too_large.strictly_sorted((one, other) => one < other)
 
   partner_of = choose.partners(service, requests)
-  var leaders = List.filled(requests.size, u32(0)), trips = 0
+  (solo, too_large) = send_alone(service, requests, partner_of)
+  leaders = leaders_of(partner_of)
+  trip_of = positions_of(leaders, partner_of)
+  shared = trips_of(service, requests, leaders, partner_of)
+  packed = requests.map(request.Packed.new)
+  prove batch_of(packed) == requests
+  proof places_pairs(partner_of, leaders, trip_of, shared)
+  proof offers_the_choice(service, requests, partner_of, leaders, shared)
+  Plan { shared, solo, too_large, service, requests: packed, trip_of }
+}
+
+// Returns the solo trips, and the parties that are too large for one.
+fn send_alone(
+  service: Service,
+  requests: [Request],
+  partner_of: [u32],
+) -> (List<SoloTrip>, List<Size>) {
+  claim are_sent_alone(service, requests, partner_of, result.0, result.1, partner_of.size)
+
   var solo = List<SoloTrip>(), too_large = List<Size>()
-  var trip_of = List.filled(requests.size, no_trip)
   for index, partner in partner_of {
-    if partner == index {
-      if trip.solo(service, requests, index) is some(alone) {
-        solo.push(alone)
-      } else {
-        too_large.push(index)
-      }
+    invariant are_sent_alone(service, requests, partner_of, solo, too_large, index)
+
+    if partner != index { continue }
+    if trip.solo(service, requests, index) is some(alone) {
+      solo.push(alone)
     } else {
-      leaders[trips] = u32(index)
-      trips += Int(index < partner)
+      too_large.push(index)
     }
   }
 
-  for at, leader in leaders[..trips] {
+  (solo, too_large)
+}
+
+// Returns the earlier request of each pair. It's a toss-up which that is, so this doesn't branch.
+fn leaders_of(partner_of: [u32]) -> List<u32> {
+  claim are_leaders(partner_of, result, partner_of.size)
+
+  var leaders = List.filled(partner_of.size, u32(0)), trips = 0
+  for index, partner in partner_of {
+    invariant 0 <= trips <= index and are_leaders(partner_of, leaders[..trips], index)
+
+    leaders[trips] = u32(index)
+    trips += Int(index < partner)
+  }
+
+  leaders.truncate(trips)
+  leaders
+}
+
+// Returns the position of each request's pair among the leaders, or else `no_trip`.
+fn positions_of(leaders: [u32], partner_of: [u32]) -> List<u32> {
+  proved require is_mutual(partner_of) and are_leaders(partner_of, leaders, partner_of.size)
+  claim are_positions(partner_of, leaders, result)
+
+  var trip_of = List.filled(partner_of.size, no_trip)
+  for at, leader in leaders {
+    invariant are_positions(partner_of, leaders[..at], trip_of)
+    invariant at <= (leaders.get(at) else no_trip)
+
     (trip_of[leader], trip_of[partner_of[leader]]) = (u32(at), u32(at))
   }
 
-  // The search only says who goes together. The trip comes from the proved code.
-  var shared = List.filled(trips, trip.blank)
+  trip_of
+}
+
+fn trips_of(
+  service: Service,
+  requests: [Request],
+  leaders: [u32],
+  partner_of: [u32],
+) -> List<Trip> {
+  claim are_trips_of(partner_of, leaders, result)
+  claim every offer in result {
+    promises.is_rideable(service, requests, offer)
+      and promises.is_fairly_priced(service, requests, offer)
+      and promises.is_divided_in_proportion(service, requests, offer)
+      and promises.states_its_saving(service, requests, offer)
+  }
+
+  var shared = List.filled(leaders.size, trip.blank)
   shared.parallel_each((at, edit offer) => {
-    if at + 8 < trips { requests.prefetch(partner_of[leaders[at + 8]]) }
+    if at + 8 < leaders.size { requests.prefetch(partner_of[leaders[at + 8]]) }
 
     offer = trip.shared(service, requests, leaders[at], partner_of[leaders[at]]) catch _ {
       panic("the search chose a pair that can't share")
     }
   })
 
-  Plan { shared, solo, too_large, service, requests: requests.map(request.Packed.new), trip_of }
+  shared
 }
 
 // Returns the shared trip that a request of the batch is on, or none if it has no partner.
 pub fn Plan.trip_for(self, index: Size) -> read Trip? {
+  require index < @requests.size
+  claim result == @shared.first_where(offer => promises.is_on(offer, index))
+  claim never panics
+
   // Callers tend to go through a batch in order, and a trip is too large to be in the cache.
   if @trip_of.get(index + 8) is some(soon) { @shared.prefetch(soon) }
   at = @trip_of[index]

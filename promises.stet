@@ -218,6 +218,40 @@ pub spec fn is_best_first(service: Service, requests: [Request], partner_of: [u3
     }
 }
 
+pub spec fn is_on(trip: Trip, index: Int) -> Bool {
+  trip.a.request == index or trip.b.request == index
+}
+
+// Whether a trip has one of a pair's requests, and is that pair or goes before it: it saves more,
+// or as much and its requests are earlier in the batch.
+pub spec fn takes_precedence(
+  service: Service,
+  requests: [Request],
+  trip: Trip,
+  a: Int,
+  b: Int,
+) -> Bool {
+  first = requests.get(a) else return false
+  second = requests.get(b) else return false
+  (is_on(trip, a) or is_on(trip, b))
+    and (-trip.seconds_saved, Int(trip.a.request), Int(trip.b.request))
+      <= (-seconds_saved(service, first, second), a, b)
+}
+
+// Whether every pair that would save something is offered, unless a trip takes precedence over it.
+pub spec fn offers_best_first(service: Service, requests: [Request], trips: [Trip]) -> Bool {
+  opaque
+
+  (every trip in trips {
+    trip.a.request < trip.b.request and states_its_saving(service, requests, trip)
+  })
+    and every b in 0..requests.size, a in 0..b {
+      if blocks_saved(service, requests[a], requests[b]) > 0 {
+        any trip in trips { takes_precedence(service, requests, trip, a, b) }
+      }
+    }
+}
+
 // The seconds by which two rides miss the limit that a breach names. It's none unless a car can
 // give them, nobody gets in early, and they keep each limit that a refusal would have named first.
 pub spec fn missed_by(

@@ -1,0 +1,135 @@
+// How a choice of partners becomes a plan's lists.
+
+part of pairing
+
+spec fn batch_of(packed: [request.Packed]) -> [Request] { packed.map(each => each.unpacked()) }
+
+// Whether each request's position is that of the only trip that it's on, or else `no_trip`.
+spec fn finds_trips(trip_of: [u32], trips: [Trip]) -> Bool {
+  trips.size <= no_trip
+    and (every position in trip_of { position == no_trip or position < trips.size })
+    and every index in 0..trip_of.size, at in 0..trips.size {
+      promises.is_on(trips[at], index) == (trip_of[index] == at)
+    }
+}
+
+spec fn is_mutual(partner_of: [u32]) -> Bool {
+  every one, partner in partner_of { partner < partner_of.size and partner_of[partner] == one }
+}
+
+// Whether the two lists have each request before `end` that has no partner, once and in order.
+spec fn are_sent_alone(
+  service: Service,
+  requests: [Request],
+  partner_of: [u32],
+  solo: [SoloTrip],
+  too_large: [Size],
+  end: Int,
+) -> Bool {
+  (every alone in solo {
+    index = alone.stops[0].request
+    index < end
+      and partner_of.get(index) is some(partner)
+      and partner == index
+      and promises.is_direct_ride(service, requests, alone)
+  })
+    and (every index in too_large {
+      index < min(end, requests.size) and requests[index].seats > service.seats
+    })
+    and solo.strictly_sorted((one, other) => one.stops[0].request < other.stops[0].request)
+    and too_large.strictly_sorted((one, other) => one < other)
+    and every index, partner in partner_of {
+      solo.count(alone => alone.stops[0].request == index)
+          + too_large.count(party => party == index)
+        == Int(index < end and partner == index)
+    }
+}
+
+// Whether a list is the requests before `end` whose partners are later, in order.
+spec fn are_leaders(partner_of: [u32], leaders: [u32], end: Int) -> Bool {
+  (every leader in leaders {
+    leader < min(end, partner_of.size) and leader < partner_of[leader]
+  })
+    and (every later in 0..leaders.size, at in 0..later { leaders[at] < leaders[later] })
+    and every index in 0..min(end, partner_of.size) {
+      if index < partner_of[index] {
+        any leader in leaders { leader == index }
+      }
+    }
+}
+
+spec fn are_positions(partner_of: [u32], leaders: [u32], trip_of: [u32]) -> Bool {
+  trip_of.size == partner_of.size
+    and leaders.size <= no_trip
+    and (every position in trip_of { position == no_trip or position < leaders.size })
+    and every index in 0..trip_of.size, at in 0..leaders.size {
+      (leaders[at] == index or leaders[at] == partner_of[index]) == (trip_of[index] == at)
+    }
+}
+
+spec fn are_trips_of(partner_of: [u32], leaders: [u32], trips: [Trip]) -> Bool {
+  trips.size == leaders.size and every at, offer in trips {
+    offer.a.request == leaders[at]
+      and partner_of.get(leaders[at]) is some(partner)
+      and offer.b.request == partner
+  }
+}
+
+proof fn places_pairs(partner_of: [u32], leaders: [u32], trip_of: [u32], trips: [Trip]) {
+  require is_mutual(partner_of), are_leaders(partner_of, leaders, partner_of.size)
+  require are_positions(partner_of, leaders, trip_of), are_trips_of(partner_of, leaders, trips)
+  claim finds_trips(trip_of, trips)
+  claim every index, partner in partner_of {
+    trips.count(offer => promises.is_on(offer, index)) == Int(partner != index)
+  }
+
+  prove finds_trips(trip_of, trips)
+  prove every index, partner in partner_of {
+    trips.count(offer => promises.is_on(offer, index)) == Int(partner != index)
+  } by {
+    prove (trip_of[index] != no_trip) == (partner != index)
+    is_on_one_trip(trips, index, trip_of[index])
+  }
+}
+
+proof fn is_on_one_trip(trips: [Trip], index: Int, position: Int) {
+  require every at in 0..trips.size { promises.is_on(trips[at], index) == (at == position) }
+  claim trips.count(offer => promises.is_on(offer, index)) == Int(0 <= position < trips.size)
+}
+
+proof fn offers_the_choice(
+  service: Service,
+  requests: [Request],
+  partner_of: [u32],
+  leaders: [u32],
+  trips: [Trip],
+) {
+  require promises.is_best_first(service, requests, partner_of)
+  require are_leaders(partner_of, leaders, partner_of.size),
+    are_trips_of(partner_of, leaders, trips)
+  require every offer in trips { promises.states_its_saving(service, requests, offer) }
+  claim promises.offers_best_first(service, requests, trips)
+
+  prove every b in 0..requests.size, a in 0..b {
+    if promises.blocks_saved(service, requests[a], requests[b]) > 0 {
+      any offer in trips { promises.takes_precedence(service, requests, offer, a, b) }
+    }
+  } by {
+    (one, other) = if promises.does_as_well(service, requests, a, partner_of[a], b) {
+      (a, b)
+    } else {
+      (b, a)
+    }
+
+    partner = Int(partner_of[one])
+    prove promises.does_as_well(service, requests, one, partner, other)
+    prove partner_of[partner] == one
+    at = leaders.find_where(leader => leader == min(one, partner)) else 0
+    prove 0 <= at < trips.size
+      and trips[at].a.request == min(one, partner)
+      and trips[at].b.request == max(one, partner)
+    promises.orders_mirror(service, requests[a], requests[b])
+    promises.orders_mirror(service, requests[one], requests[partner])
+    prove promises.takes_precedence(service, requests, trips[at], a, b)
+  }
+}
