@@ -233,21 +233,48 @@ pub fn Plan.explain(self, a: Size, b: Size) -> Verdict {
     promises.is_true_refusal(@service, @requests[a].unpacked(), @requests[b].unpacked(), refusal)
   }
 
+  claim (result is :paired)
+    == any offer in @shared { promises.is_on(offer, a) and promises.is_on(offer, b) }
+  claim if result is :outranked(Outranked { would_save, rival }) {
+    would_save == promises.seconds_saved(@service, @requests[a].unpacked(), @requests[b].unpacked())
+      and 0 < would_save <= rival.seconds_saved
+      and any offer in @shared {
+        promises.is_pair_of(rival, offer) and promises.is_on(offer, a) != promises.is_on(offer, b)
+      }
+  }
+
+  claim never panics
+
   (request_a, request_b) = (@requests[a].unpacked(), @requests[b].unpacked())
   proof promises.sharing_is_saving(@service, request_a, request_b)
+  proof promises.orders_mirror(@service, request_a, request_b)
+  proof shares_a_trip(self, a, b)
   best = pair.best_route(@service, request_a, request_b) catch refusal { return :refused(refusal) }
   would_save = pair.seconds_saved(@service, request_a, request_b, best)
   if would_save <= 0 { return :refused(:saves_nothing(-would_save)) }
   if @trip_of[a] != no_trip and @trip_of[a] == @trip_of[b] { return :paired }
 
-  rival = [a, b].filter_map(index => @pair_for(index)).max_by(taken => taken.seconds_saved) else {
-    panic("the search left two requests alone that could share")
-  }
+  proof has_a_rival(self, min(a, b), max(a, b))
+  :outranked(Outranked { would_save, rival: @best_pair_of(a, b) })
+}
 
-  :outranked(Outranked { would_save, rival })
+// Returns whichever of two requests' pairs saves more.
+fn Plan.best_pair_of(self, a: Size, b: Size) -> Pair {
+  require a < @requests.size, b < @requests.size
+  require @trip_of[a] != no_trip or @trip_of[b] != no_trip
+  claim @has_pair(a, result) or @has_pair(b, result)
+  claim @saves_at_most(a, result.seconds_saved) and @saves_at_most(b, result.seconds_saved)
+
+  (one, other) = (@pair_for(a), @pair_for(b))
+  first = one else return (other else panic("one of them has a trip"))
+  if other is some(second) and second.seconds_saved > first.seconds_saved { second } else { first }
 }
 
 fn Plan.pair_for(self, index: Size) -> Pair? {
+  require index < @requests.size
+  claim (result is none) == (@trip_of[index] == no_trip)
+  claim if result is some(found) { @has_pair(index, found) }
+
   offer = try @trip_for(index)
   Pair { a: offer.a.request, b: offer.b.request, seconds_saved: offer.seconds_saved }
 }

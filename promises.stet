@@ -222,6 +222,12 @@ pub spec fn is_on(trip: Trip, index: Int) -> Bool {
   trip.a.request == index or trip.b.request == index
 }
 
+pub spec fn is_pair_of(listed: Pair, trip: Trip) -> Bool {
+  listed.a == trip.a.request
+    and listed.b == trip.b.request
+    and listed.seconds_saved == trip.seconds_saved
+}
+
 // Whether a trip has one of a pair's requests, and is that pair or goes before it: it saves more,
 // or as much and its requests are earlier in the batch.
 pub spec fn takes_precedence(

@@ -84,7 +84,7 @@ fn point_of(position: (Int, Int)) -> Point? {
 pub fn Point.blocks_to(self, other: Point) -> Int { (@x - other.x).abs() + (@y - other.y).abs() }
 
 pub fn Service.travel_time(self, from: Point, to: Point) -> Int {
-  claim result == promises.drive_time(self, from, to)
+  claim result == promises.drive_time(self, from, to) and result <= 120_000 * 600
 
   from.blocks_to(to) * @seconds_per_block
 }

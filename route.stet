@@ -90,7 +90,7 @@ pub inline fn attempt(service: Service, a: Request, b: Request, order: Order) ->
   :kept(Route { order, a: ride_a, b: ride_b, blocks })
 }
 
-fn excess_detour(service: Service, request: Request, ride: Ride) -> Int? {
+inline fn excess_detour(service: Service, request: Request, ride: Ride) -> Int? {
   excess = ride.dropoff_at - ride.pickup_at - service.direct_time(request) - request.max_detour
   if excess > 0 { excess } else { none }
 }

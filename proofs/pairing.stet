@@ -133,3 +133,52 @@ proof fn offers_the_choice(
     prove promises.takes_precedence(service, requests, trips[at], a, b)
   }
 }
+
+// One of a pair that would save something is on a trip that saves at least as much.
+proof fn has_a_rival(made: Plan, a: Size, b: Size) {
+  require a < b < made.requests.size
+
+  would_save =
+    promises.seconds_saved(made.service, made.requests[a].unpacked(), made.requests[b].unpacked())
+  claim if would_save > 0 {
+    (made.trip_of[a] != no_trip and made.shared[made.trip_of[a]].seconds_saved >= would_save)
+      or (made.trip_of[b] != no_trip and made.shared[made.trip_of[b]].seconds_saved >= would_save)
+  }
+
+  requests = batch_of(made.requests)
+  unfold promises.offers_best_first(made.service, requests, made.shared)
+  prove requests[a] == made.requests[a].unpacked() and requests[b] == made.requests[b].unpacked()
+}
+
+proof fn shares_a_trip(made: Plan, a: Size, b: Size) {
+  require a < made.requests.size, b < made.requests.size, a != b
+
+  is_paired = made.trip_of[a] != no_trip and made.trip_of[a] == made.trip_of[b]
+  claim is_paired
+    == any offer in made.shared { promises.is_on(offer, a) and promises.is_on(offer, b) }
+  claim if is_paired {
+    promises.blocks_saved(made.service, made.requests[a].unpacked(), made.requests[b].unpacked())
+      > 0
+  }
+
+  requests = batch_of(made.requests)
+  unfold promises.offers_best_first(made.service, requests, made.shared)
+  promises.orders_mirror(made.service, requests[a], requests[b])
+  if is_paired {
+    prove promises.states_its_saving(made.service, requests, made.shared[made.trip_of[a]])
+  }
+}
+
+spec fn Plan.has_pair(self, index: Int, found: Pair) -> Bool {
+  @trip_of.get(index) is some(at)
+    and @shared.get(at) is some(offer)
+    and promises.is_pair_of(found, offer)
+}
+
+spec fn Plan.saves_at_most(self, index: Int, seconds: Int) -> Bool {
+  if @trip_of.get(index) is some(at) and @shared.get(at) is some(offer) {
+    offer.seconds_saved <= seconds
+  } else {
+    true
+  }
+}
