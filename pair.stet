@@ -50,6 +50,12 @@ pub inline fn best_route(service: Service, a: Request, b: Request) -> Route fail
     }
   }
 
+  claim every order: Order {
+    if succeeds and Int(order) < Int(result.order) and promises.is_possible(service, a, b, order) {
+      result.blocks < promises.route_blocks(a, b, order)
+    }
+  }
+
   claim if fails refusal { promises.is_true_refusal(service, a, b, refusal) }
   claim succeeds == promises.is_feasible(service, a, b)
   claim if succeeds {

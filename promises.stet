@@ -7,6 +7,10 @@ import ./request { Point, Request, Service }
 import ./route { Breach, Order, Ride }
 import ./trip { SoloTrip, Stop, Trip }
 
+pub spec fn is_on_grid(position: (Int, Int)) -> Bool {
+  -30_000 <= position.0 <= 30_000 and -30_000 <= position.1 <= 30_000
+}
+
 pub spec fn distance(from: Point, to: Point) -> Int {
   max(from.x, to.x) - min(from.x, to.x) + max(from.y, to.y) - min(from.y, to.y)
 }

@@ -63,6 +63,21 @@ pub fn Request.new(
   max_detour: Int,
   seats: Int = 1,
 ) -> Request fails InvalidRequest {
+  claim succeeds
+    == (promises.is_on_grid(pickup)
+      and promises.is_on_grid(dropoff)
+      and 0 <= window.0 <= window.1 <= 4_000_000_000
+      and 0 <= max_detour <= 100_000_000
+      and 1 <= seats <= 1_000_000_000)
+
+  claim if succeeds {
+    pickup == (result.pickup.x, result.pickup.y)
+      and dropoff == (result.dropoff.x, result.dropoff.y)
+      and window == (result.earliest, result.latest)
+      and max_detour == result.max_detour
+      and seats == result.seats
+  }
+
   earliest = Time.of(window.0) else fail :window
   latest = Time.of(window.1) else fail :window
   if latest < earliest { fail :window }
