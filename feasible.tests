@@ -27,3 +27,32 @@ test "they're the same in waves of any size" (world: World, seed: u32, jobs: u8,
   wave = Wave { jobs: 1 + jobs % 4, rows_per_job: 1 + rows % 9 }
   expect pairs_by(wave, service, requests) == plain.feasible_pairs(service, requests)
 }
+
+// Past 2,048 requests there are several waves, the list's size is estimated, and the tree is
+// remade.
+test "they're the same in a batch of several groups" {
+  set_time_limit(120s)
+  (service, requests) = samples.batch(each(World.all), 2100, 7)
+  expect feasible_pairs(service, requests) == plain.feasible_pairs(service, requests)
+}
+
+fn expect_plain_in_each_town(count: Size, size: Size, seed: u32) {
+  (service, requests) = samples.towns(count, size, seed)
+  var expected = List<Pair>()
+  for which in 0..count {
+    for found in plain.feasible_pairs(service, samples.one_town(requests, count, which)) {
+      expected.push(Pair { ..found, a: found.a * count + which, b: found.b * count + which })
+    }
+  }
+
+  expect feasible_pairs(service, requests) == expected.sorted_by(found => (found.a, found.b))
+}
+
+test "and in generated batches of that size" (seed: u32, towns: u8) {
+  expect_plain_in_each_town(90 + towns % 120, 12, seed)
+}
+
+test "and in one of more than 32 groups" {
+  set_time_limit(120s)
+  expect_plain_in_each_town(1101, 31, 7)
+}

@@ -33,6 +33,24 @@ pub fn batch(world: World, size: Size, seed: u32) -> (Service, List<Request>) {
   (service, List.filled_by(size, _ => any_request(edit rng, world)))
 }
 
+// A batch of `count` tiny ones that are dealt together, so request i is in town i % count. Towns
+// are too far apart in time for any pair to span two, so the plain version can check each by
+// itself.
+pub fn towns(count: Size, size: Size, seed: u32) -> (Service, List<Request>) {
+  (service, requests) = batch(:tiny, count * size, seed)
+  (
+    service,
+    List.filled_by(requests.size, index => {
+      (asked, delay) = (requests[index], index % count * 50)
+      Request { ..asked, earliest: asked.earliest + delay, latest: asked.latest + delay }
+    }),
+  )
+}
+
+pub fn one_town(requests: [Request], count: Size, which: Size) -> List<Request> {
+  List.filled_by(requests.size / count, at => requests[at * count + which])
+}
+
 fn any_request(edit rng: random.Rng, world: World) -> Request {
   earliest = draw(edit rng, world, 0, 12, 3000, 4_000_000_000)
   Request {
