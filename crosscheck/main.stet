@@ -71,7 +71,11 @@ fn check_all_pairs(service: Service, requests: [Request]) {
     }
   }
 
-  if expected.is_empty() or pairing.feasible_pairs(service, requests) != expected {
+  if expected.is_empty() {
+    fail Wrong { what: "a batch of {requests.size} has no feasible pair to check" }
+  }
+
+  if pairing.feasible_pairs(service, requests) != expected {
     fail Wrong { what: "the feasible pairs differ" }
   }
 
@@ -113,6 +117,40 @@ fn check_large_list(service: Service, requests: [Request]) {
   }
 }
 
+// Sizes on each side of a block, a group, the first use of threads, a wave and a rank's next step,
+// in cities of many shapes.
+fn check_edges() {
+  var rng = random.new(1)
+  for edge in [64, 1024, 2048, 4096] {
+    for size in edge - 1..=edge + 1 {
+      for _ in 0..if edge < 2048 { 8 } else { 2 } {
+        pace = 1 + up_to(edit rng, 599)
+        blocks = [2, 20, 666, 667, 60_000][rng.below(5)]
+        crossing = blocks * pace
+        spread = Spread {
+          blocks,
+          seconds: up_to(edit rng, 4 * crossing),
+          window: up_to(edit rng, crossing),
+          detour: up_to(edit rng, crossing),
+        }
+
+        service = Service {
+          seats: 2 + rng.below(4),
+          seconds_per_block: pace,
+          base_cents: 250,
+          cents_per_block: 45,
+        }
+
+        // Twins at its two ends give even the strictest batch a feasible pair.
+        var requests = batch(size, spread)
+        requests[0].seats = 1
+        requests[size - 1] = requests[0]
+        check_all_pairs(service, requests)
+      }
+    }
+  }
+}
+
 fn main() {
   town = Service { seats: 4, seconds_per_block: 2, base_cents: 250, cents_per_block: 45 }
   city = Spread { blocks: 100, seconds: 90, window: 60, detour: 40 }
@@ -131,6 +169,7 @@ fn main() {
   }))
 
   check_all_pairs(Service { ..town, seconds_per_block: 600 }, batch(3003, widest))
+  check_edges()
   check_large_batch(town, batch(66_000, city))
 
   // The first of these fits 16-bit lanes, and the second doesn't.
