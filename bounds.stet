@@ -245,12 +245,6 @@ proof fn leading_is_limited<N: Width>(first: Lane<Int>, second: Lane<Int>) {
       and (saved <= min(rest_of_first + rest_of_second - across, min(rest_of_first, rest_of_second))
         or saved <= min(rest_of_first - dropoffs, second.direct))
   }
-
-  unfold lanes.saved_by_leading<N>(first, second)
-  lanes.no_shortcut(first.pickup, second.pickup, first.dropoff)
-  lanes.no_shortcut(first.pickup, second.pickup, second.dropoff)
-  lanes.no_shortcut(second.pickup, first.dropoff, second.dropoff)
-  lanes.no_shortcut(second.pickup, second.dropoff, first.dropoff)
 }
 
 // The shortest drive between a place and an area.
@@ -299,6 +293,7 @@ inline fn may_share<N: Width>(one: Lane<N>, set: Bound<N>) -> Bool {
   claim every other: Lane<Int>, rank: Int {
     if set.covers(other, rank) and saves_over<N>(ints(one), other, N.infeasible.int()) { result }
   } by {
+    // Either of the two may get in first.
     leading_is_limited<N>(ints(one), other)
     leading_is_limited<N>(other, ints(one))
   }

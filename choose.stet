@@ -78,9 +78,6 @@ fn choose<N: Width>(team: Team, frame: Frame, requests: [Request]) -> List<u32> 
     prove every slot in 0..all.size {
       (all.index_of(slot) == one) == (slot == found.one)
         and (all.index_of(slot) == other) == (slot == found.other)
-    } by {
-      all.indexes_differ(slot, found.one)
-      all.indexes_differ(slot, found.other)
     }
   }
 
@@ -105,6 +102,8 @@ fn settle<N: Width>(team: Team, all: Tree<N>) -> List<Match> {
   while workers.any(worker => not worker.is_done()) {
     invariant are_right(all, settled) and 0 <= heard <= settled.size
     invariant every worker in workers { worker.is_sound(all) and worker.only_lacks(all, settled) }
+
+    // No request is forgotten, so once no worker owes any, all are settled.
     invariant every slot in 0..all.size {
       has_match(settled, slot) or any worker in workers { worker.owes(slot) }
     }
@@ -213,25 +212,14 @@ fn Worker.take_turn(edit self, all: Tree<N>, news: [Match], searches: Size) {
   if chain.find_where(link => not @waiting.has(link.slot)) is some(gone) { chain.truncate(gone) }
 
   for _ in 0..searches {
+    // Whatever this worker hasn't heard yet, it only settles what the sort would.
     invariant is_closed(all, @waiting)
       and is_chain(all, @waiting, chain)
       and are_right(all, matches)
-    invariant every slot: Int {
-      if (old self).waiting.waits(slot) {
-        @waiting.waits(slot) or has_match(news, slot) or has_match(matches, slot)
-      }
-    }
-
-    invariant every slot: Int {
-      if (old self).owes(slot) and @waiting.waits(slot) { is_owed(starts, chain, slot) }
-    }
 
     start_chain(all, @waiting, edit starts, edit chain)
     if chain.is_empty() { break }
-    if advance(all, edit @waiting, edit chain) is some(found) {
-      proof joins_matches(matches, [found])
-      matches.push(found)
-    }
+    if advance(all, edit @waiting, edit chain) is some(found) { matches.push(found) }
   }
 
   (@starts, @chain, @matches) = (starts, chain, matches)
@@ -245,14 +233,7 @@ inline fn hear<N: Width>(all: Tree<N>, edit waiting: Pool<N>, news: [Match]) {
     waiting.waits(slot) == ((old waiting).waits(slot) and not has_match(news, slot))
   }
 
-  for done, found in news {
-    invariant is_closed(all, waiting)
-    invariant every slot: Int {
-      waiting.waits(slot) == ((old waiting).waits(slot) and not has_match(news[..done], slot))
-    }
-
-    leave(all, edit waiting, found)
-  }
+  for found in news { leave(all, edit waiting, found) }
 }
 
 inline fn leave<N: Width>(all: Tree<N>, edit waiting: Pool<N>, found: Match) {
@@ -280,13 +261,6 @@ inline fn start_chain<N: Width>(
   }
 
   while chain.is_empty() and starts.pop() is some(start) {
-    invariant is_chain(all, waiting, chain)
-    invariant every slot: Int {
-      if is_owed(old starts, old chain, slot) and waiting.waits(slot) {
-        is_owed(starts, chain, slot)
-      }
-    }
-
     if waiting.has(start) {
       chain.push(Candidate { saved: 0, index: all.index(start), slot: start })
     }
@@ -327,6 +301,8 @@ inline fn advance<N: Width>(
   prove is_closed(all, waiting) and is_chain(all, waiting, chain)
   if best.slot == rival.slot {
     found = Match { one: tip.slot, other: best.slot }
+
+    // Either nobody wants the chain's only request, or its last two are each other's best.
     proof if chain.size == 1 {
       rides_alone(all, waiting, tip.slot)
     } else {

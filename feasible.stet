@@ -65,7 +65,6 @@ fn pairs_in<N: Width>(wave: Wave, frame: Frame, requests: [Request]) -> List<Pai
     rows = slots.first_items(max(slots.size / 2, per_wave))
     var first = 0
     while first < rows.size {
-      invariant jobs.size > 0 and 0 <= written <= pairs.size and 0 <= first <= rows.size
       invariant promises.lists_pairs(frame.service, requests, pairs[..written], 0, start + first)
 
       these = rows[first..].first_items(per_wave)
@@ -92,7 +91,6 @@ fn pairs_in<N: Width>(wave: Wave, frame: Frame, requests: [Request]) -> List<Pai
         start + first,
         start + first + these.size,
       )
-      prove pairs[..written] == before + pairs[before.size..written]
       first += these.size
     }
 
@@ -128,7 +126,6 @@ fn write_rows<N: Width>(
 
   pairs.grow_to(end, blank)
   parallel.parts(edit pairs, ends, (k, edit part) => {
-    invariant pairs[..from] == (old pairs)[..from]
     invariant every j in 0..k { has_written(service, start, jobs, j, pairs[from..end]) }
 
     jobs[k].write(service, start, edit part)
@@ -156,11 +153,9 @@ fn find_rows<N: Width>(all: Tree<N>, slots: [u32], edit jobs: [Job<N>]) {
   claim every k, job in jobs { job.has_share(all, slots, k, jobs.size) }
 
   count = jobs.size
-  jobs.parallel_each((k, edit job) => {
-    invariant every j in 0..k { jobs[j].has_share(all, slots, j, count) }
-
-    job.find(all, slots[k * slots.size / count..(k + 1) * slots.size / count])
-  })
+  jobs.parallel_each(
+    (k, edit job) => job.find(all, slots[k * slots.size / count..(k + 1) * slots.size / count])
+  )
 }
 
 // A few rows, and the space to find them in.
@@ -185,16 +180,13 @@ simd fn Job.find(edit self, all: Tree<N>, slots: [u32]) {
 
   @rows.clear()
   @found.clear()
-  for done, slot in slots {
-    invariant are_rows(all, slots[..done], @rows, @found)
-
+  for slot in slots {
     (one, index) = (all.lane(slot), all.index(slot))
     find_nearby(all, one, proof_only(slot), edit @nearby)
 
     @hits.grow_to(@nearby.size, Hit { saved: [N.infeasible; per_block], block: 0, lanes: 0 })
     (hit_count, size) = try_blocks(all, one, index, proof_only(slot), @nearby, edit @hits[..])
 
-    spec (rows_before, found_before) = (@rows, @found)
     @rows.push(Row { index, size })
     @found.grow_by(size, 0)
     edit row = @found[@found.size - size..]
@@ -202,8 +194,6 @@ simd fn Job.find(edit self, all: Tree<N>, slots: [u32]) {
     spec unsorted = row
     numbers.sort_u64s(edit row)
     proof sorting_makes_a_row(all, slot, unsorted, row)
-    prove @rows[..@rows.size - 1] == rows_before and @found[..@found.size - size] == found_before
-    prove slots[..done + 1][..done] == slots[..done]
   }
 }
 
@@ -223,7 +213,6 @@ inline fn try_blocks<N: Width>(
 
   var hit_count = 0, size = 0
   for done, block in nearby {
-    invariant 0 <= hit_count <= min(done, hits.size) and size == partners_in(hits[..hit_count])
     invariant are_hits(
       all,
       slot,
@@ -345,11 +334,7 @@ fn Job.write(self, service: Service, start: Size, edit pairs: [Pair]) {
     invariant at == @rows[..done].sum(each => each.size) and at <= min(pairs.size, @found.size)
     invariant are_written(service, start, @rows[..done], @found[..at], pairs[..at])
 
-    spec before = pairs[..at]
     for k in at..at + row.size {
-      invariant k <= min(pairs.size, @found.size) and pairs[..at] == before
-      invariant every j in at..k { is_written(service, start, row.index, @found[j], pairs[j]) }
-
       pairs[k] = Pair {
         a: start + row.index,
         b: start + Int(@found[k] >> 32),

@@ -54,6 +54,7 @@ pub type Plan {
   requests: List<request.Packed>,
   trip_of: List<u32>,
 }
+  // What `trip_for` and `explain` rely on.
   claim @trip_of.size == @requests.size and finds_trips(@trip_of, @shared)
   claim promises.offers_best_first(@service, batch_of(@requests), @shared)
 
@@ -124,7 +125,6 @@ pub fn plan(service: Service, requests: [Request]) -> Plan {
   trip_of = positions_of(leaders, partner_of)
   shared = trips_of(service, requests, leaders, partner_of)
   packed = requests.map(request.Packed.new)
-  prove batch_of(packed) == requests
   proof places_pairs(partner_of, leaders, trip_of, shared)
   proof offers_the_choice(service, requests, partner_of, leaders, shared)
   Plan { shared, solo, too_large, service, requests: packed, trip_of }
@@ -140,8 +140,6 @@ fn send_alone(
 
   var solo = List<SoloTrip>(), too_large = List<Size>()
   for index, partner in partner_of {
-    invariant are_sent_alone(service, requests, partner_of, solo, too_large, index)
-
     if partner != index { continue }
     if trip.solo(service, requests, index) is some(alone) {
       solo.push(alone)
@@ -159,8 +157,6 @@ fn leaders_of(partner_of: [u32]) -> List<u32> {
 
   var leaders = List.filled(partner_of.size, u32(0)), trips = 0
   for index, partner in partner_of {
-    invariant 0 <= trips <= index and are_leaders(partner_of, leaders[..trips], index)
-
     leaders[trips] = u32(index)
     trips += Int(index < partner)
   }
@@ -176,7 +172,6 @@ fn positions_of(leaders: [u32], partner_of: [u32]) -> List<u32> {
 
   var trip_of = List.filled(partner_of.size, no_trip)
   for at, leader in leaders {
-    invariant are_positions(partner_of, leaders[..at], trip_of)
     invariant at <= (leaders.get(at) else no_trip)
 
     (trip_of[leader], trip_of[partner_of[leader]]) = (u32(at), u32(at))

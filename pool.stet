@@ -51,7 +51,6 @@ pub fn Pool.new(all: Tree<N>) -> Pool<N> {
 
   var waiting = List.filled_by(all.blocks.size, block => tree.lanes_in_use(all.size, block))
   waiting.grow_to(all.on_blocks.size * per_block, 0)
-  prove every slot: Int { has_slot(waiting, slot) == (0 <= slot < all.size) }
   Pool {
     loose_below: waiting.map(threshold),
     waiting,
@@ -101,8 +100,6 @@ pub simd fn Pool.tighten(edit self, all: Tree<N>) {
 
   simd512.enable()
   for top in 0..@on_groups.size {
-    invariant @is_of(all)
-
     each_bit(replace(edit @searched[top], 0), at => {
       invariant @is_of(all)
 
@@ -118,12 +115,6 @@ pub simd fn Pool.tighten(edit self, all: Tree<N>) {
         invariant every slot in 0..all.size {
           if slot / per_group == group and has_slot(@waiting, slot) {
             all.is_under(on_blocks, slot / per_block % per_block, slot)
-          }
-        }
-
-        prove every slot in 0..all.size {
-          if slot / per_block == group * per_block + k and has_slot(@waiting, slot) {
-            has_bit32(waiting[k], slot % per_block)
           }
         }
 
@@ -194,10 +185,9 @@ inline fn Pool.search(edit self, all: Tree<N>, slot: Size, rival: Candidate<N>) 
 
   var top = home / per_block, rank = all.rank(best.index)
   for done in 0..@on_groups.size {
-    invariant 0 <= top < @on_groups.size
     invariant done == @on_groups.size or steps_to(top, home / per_block, @on_groups.size) == done
-    invariant @is_no_worse(all, slot, best, rival) and rank.int() == all.rank_of(best.index)
-    invariant has_queued(@queue, groups, blocks)
+
+    // Any request that beats the best so far is queued, or under bounds that are yet to be tried.
     invariant every other in 0..all.size {
       if @waits(other) and beats(all, slot, other, best) {
         is_queued(@queue, 0, groups, other / per_block)
@@ -210,7 +200,6 @@ inline fn Pool.search(edit self, all: Tree<N>, slot: Size, rival: Candidate<N>) 
       from_home(contenders(all, proof_only(slot), @on_groups[top], group_hopes, best, rank), home)
     while left != 0 {
       invariant @is_no_worse(all, slot, best, rival) and rank.int() == all.rank_of(best.index)
-      invariant has_queued(@queue, groups, blocks)
       invariant every other in 0..all.size {
         if @waits(other) and beats(all, slot, other, best) {
           is_queued(@queue, 0, groups, other / per_block)
@@ -242,7 +231,8 @@ inline fn Pool.search(edit self, all: Tree<N>, slot: Size, rival: Candidate<N>) 
   best
 }
 
-// A bit for each of 32 sets that may have a request that beats the best so far.
+// A bit for each of 32 sets that may have a request that beats the best so far. Here and below,
+// `slot` only tells the proof whose partner is sought, and isn't compiled.
 inline fn contenders<N: Width>(
   all: Tree<N>,
   slot: ProofOnly<Size>,
@@ -256,7 +246,6 @@ inline fn contenders<N: Width>(
   claim every other in 0..all.size, k in 0..per_block {
     if all.is_under(sets, k, other) and beats(all, slot, other, best) { has_bit32(result, k) }
   } by {
-    all.saves_in_ticks(slot, other)
     all.ranks_rise(all.index_of(other), best.index)
   }
 

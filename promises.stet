@@ -136,16 +136,9 @@ pub spec fn could_share(service: Service, a: Request, b: Request) -> Bool {
   }
 }
 
-// `blocks_saved` means what it says, and agrees with `could_share`.
+// `blocks_saved` agrees with `could_share`, which is written without it.
 pub proof fn sharing_is_saving(service: Service, a: Request, b: Request) {
   claim could_share(service, a, b) == (blocks_saved(service, a, b) > 0)
-
-  unfold blocks_saved(service, a, b)
-  unfold is_feasible(service, a, b)
-  unfold is_possible(service, a, b, :abab)
-  unfold is_possible(service, a, b, :abba)
-  unfold is_possible(service, a, b, :baab)
-  unfold is_possible(service, a, b, :baba)
 }
 
 // It doesn't matter which of a pair is called A.

@@ -45,9 +45,6 @@ pub fn Tree.new(frame: Frame, requests: [Request], priorities: layout.Priorities
 
   prove every slot in 0..order.size {
     frame.is_lane_of(lane_in(blocks, slot), requests[order[slot]])
-  } by {
-    unfold lane_in(blocks, slot)
-    prove order.chunk_up_to(slot / per_block, per_block)[slot % per_block] == order[slot]
   }
 
   order.grow_to(blocks.size * per_block, 0)
@@ -104,9 +101,7 @@ pub inline fn Tree.bound(self, block: Size, which: u32) -> Bound<N> {
       result.covers(@lane_of(slot), @rank_of(@index_of(slot)))
     }
   } by {
-    unfold lane_in(@blocks, slot)
     @rises(block * per_block + which.trailing_zeros(), slot)
-    @ranks_rise(@index_of(block * per_block + which.trailing_zeros()), @index_of(slot))
   }
 
   first = @index(block * per_block + which.trailing_zeros())
@@ -155,7 +150,6 @@ pub fn Tree.slots(self) -> List<u32> {
   claim result.size == @size
   claim every index, slot in result { slot < @size and @index_of(slot) == index }
 
-  proof unfold is_layout(@indexes, @size)
   var slots = List.filled(@size, u32(0))
   for slot, index in @indexes[..@size] { slots[index] = u32(slot) }
   slots

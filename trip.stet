@@ -44,7 +44,6 @@ pub fn shared(service: Service, requests: [Request], a: Size, b: Size) -> Trip f
   claim if succeeds { promises.states_its_saving(service, requests, result) }
   claim succeeds == promises.could_share(service, requests[a], requests[b])
 
-  proof promises.sharing_is_saving(service, requests[a], requests[b])
   (request_a, request_b) = (requests[a], requests[b])
   best = pair.best_route(service, request_a, request_b)
   seconds_saved = pair.seconds_saved(service, request_a, request_b, best)

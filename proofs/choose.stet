@@ -43,20 +43,11 @@ spec fn mate<N: Width>(all: Tree<N>, slot: Int) -> Int {
 proof fn chosen_are_mates<N: Width>(all: Tree<N>, one: Int, other: Int) {
   require is_chosen(all, one, other)
   claim mate(all, one) == other and is_chosen(all, other, one)
-
-  all.saving_is_mutual(one, other)
-  all.indexes_differ(other, mate(all, one))
-  unfold is_chosen(all, one, other)
-  unfold is_chosen(all, other, one)
-  unfold is_chosen(all, one, mate(all, one))
 }
 
 proof fn mates_are_mutual<N: Width>(all: Tree<N>) {
   claim every slot: Int { mate(all, mate(all, slot)) == slot } by {
-    if mate(all, slot) != slot {
-      chosen_are_mates(all, slot, mate(all, slot))
-      chosen_are_mates(all, mate(all, slot), slot)
-    }
+    if mate(all, slot) != slot { chosen_are_mates(all, slot, mate(all, slot)) }
   }
 }
 
@@ -72,14 +63,10 @@ proof fn one_is_content<N: Width>(all: Tree<N>, one: Int, other: Int) {
   all.saving_is_mutual(one, other)
   prove every rival in 0..all.size {
     if is_chosen(all, one, rival) { mate(all, one) == rival }
-  } by {
-    chosen_are_mates(all, one, rival)
   }
 
   prove every rival in 0..all.size {
     if is_chosen(all, other, rival) { mate(all, other) == rival }
-  } by {
-    chosen_are_mates(all, other, rival)
   }
 
   unfold is_chosen(all, one, other)
@@ -233,8 +220,6 @@ proof fn lengthens_chain<N: Width>(
   all.saving_is_mutual(chain[last].slot, link.slot)
   prove every at in 0..last { chain[at].slot != link.slot } by {
     prove is_link(all, waiting, chain[at].slot, chain[at + 1])
-    prove strength(all, chain[at].slot, chain[last].slot)
-      <= strength(all, chain[at].slot, chain[at + 1].slot)
   }
 }
 

@@ -64,7 +64,7 @@ proof fn skips_clear_bits(mask: u32, from: Int, to: Int) {
 
 proof fn counts_one_bit(mask: u32, k: Int) {
   require 0 <= k <= per_block
-  claim bits_from(mask, k) == Int(has_bit32(mask, k)) + bits_from(mask, k + 1) by { cases k }
+  claim bits_from(mask, k) == Int(has_bit32(mask, k)) + bits_from(mask, k + 1)
 }
 
 spec fn partner_in(item: u64) -> Int {
@@ -103,10 +103,6 @@ proof fn gathers_one_more<N: Width>(all: Tree<N>, slot: Int, items: [u64], other
     is_partner(all, slot, other),
     is_entry(all, slot, other, item)
   claim gathers(all, slot, items + [item], other + 1)
-
-  prove every before in 0..other { all.index_of(before) != all.index_of(other) } by {
-    all.indexes_differ(before, other)
-  }
 }
 
 spec fn is_row<N: Width>(all: Tree<N>, slot: Int, items: [u64]) -> Bool {
@@ -122,10 +118,7 @@ proof fn sorting_makes_a_row<N: Width>(all: Tree<N>, slot: Int, items: [u64], so
   require every at in 1..sorted.size { sorted[at - 1] <= sorted[at] }
   claim is_row(all, slot, sorted)
 
-  permutation_distinct(sorted, items, item => partner_in(item))
-  permutation_has_same_items(sorted, items)
   prove every later in 0..sorted.size, at in 0..later { sorted[at] <= sorted[later] }
-  prove gathers(all, slot, sorted, all.size)
 }
 
 // Whether `found` is the rows of these slots, one after another.
@@ -286,16 +279,6 @@ proof fn lists_a_job<N: Width>(
       pairs[..at],
     )
     lists_a_row(service, requests, start, all, slots[last], first + last, found[at..], pairs[at..])
-    joins_lists(
-      service,
-      requests,
-      pairs[..at],
-      pairs[at..],
-      first,
-      first + last,
-      first + slots.size,
-    )
-    prove pairs[..at] + pairs[at..] == pairs
   }
 }
 
@@ -331,8 +314,6 @@ proof fn lists_a_wave<N: Width>(
     (from, to) =
       (share_start(slots.size, count - 1, jobs.size), share_start(slots.size, count, jobs.size))
     (at, end) = (found_by(jobs[..count - 1]), found_by(jobs[..count]))
-    prove job.has_share(all, slots, count - 1, jobs.size)
-      and has_written(service, start, jobs, count - 1, pairs)
     lists_a_wave(service, requests, start, all, slots, first, jobs, pairs, count - 1)
     lists_a_job(
       service,
@@ -345,7 +326,5 @@ proof fn lists_a_wave<N: Width>(
       job.found,
       pairs[at..end],
     )
-    joins_lists(service, requests, pairs[..at], pairs[at..end], first, first + from, first + to)
-    prove pairs[..at] + pairs[at..end] == pairs[..end]
   }
 }

@@ -54,11 +54,6 @@ pub spec fn apart(from: Place<Int>, to: Place<Int>) -> Int {
   max(max(from.u - to.u, to.u - from.u), max(from.v - to.v, to.v - from.v))
 }
 
-pub proof fn no_shortcut(from: Place<Int>, via: Place<Int>, to: Place<Int>) {
-  claim apart(from, to) <= apart(from, via) + apart(via, to)
-  claim apart(from, via) == apart(via, from) and apart(via, to) == apart(to, via)
-}
-
 // Stands in for the lane of a slot that doesn't exist.
 pub spec fn nowhere() -> Lane<Int> {
   (place, instant) = (Place<Int> { u: 0, v: 0 }, Instant<Int> { ticks: 0, seconds: 0 })
@@ -147,9 +142,6 @@ pub proof fn answers_plainly<N: Width>(
   led_savings<N>(frame, other, one, b, a)
   promises.orders_mirror(frame.service, a, b)
   prove promises.blocks_saved_by(a, b, :baab) == promises.blocks_saved_by(b, a, :abba)
-  prove promises.blocks_saved_by(a, b, :baba) == promises.blocks_saved_by(b, a, :abab)
-  prove (a.seats + b.seats <= frame.service.seats)
-    == (one.seats + other.seats <= frame.service.seats)
 }
 
 proof fn led_savings<N: Width>(
@@ -170,12 +162,8 @@ proof fn led_savings<N: Width>(
   )
 
   led_in_ticks(frame, one, other, a, b)
-  unfold frame.is_lane_of(one, a)
-  unfold frame.is_lane_of(other, b)
   leg_in_ticks(frame, one.pickup, other.pickup, a.pickup, b.pickup)
   leg_in_ticks(frame, other.pickup, one.dropoff, b.pickup, a.dropoff)
-  leg_in_ticks(frame, other.pickup, other.dropoff, b.pickup, b.dropoff)
-  leg_in_ticks(frame, one.dropoff, other.dropoff, a.dropoff, b.dropoff)
 }
 
 proof fn led_in_ticks(frame: Frame, one: Lane<Int>, other: Lane<Int>, a: Request, b: Request) {
@@ -191,9 +179,7 @@ proof fn led_in_ticks(frame: Frame, one: Lane<Int>, other: Lane<Int>, a: Request
   leg_in_ticks(frame, one.pickup, other.pickup, a.pickup, b.pickup)
   leg_in_ticks(frame, one.pickup, one.dropoff, a.pickup, a.dropoff)
   leg_in_ticks(frame, other.pickup, other.dropoff, b.pickup, b.dropoff)
-  leg_in_ticks(frame, other.pickup, one.dropoff, b.pickup, a.dropoff)
   leg_in_ticks(frame, one.dropoff, other.dropoff, a.dropoff, b.dropoff)
-  leg_in_ticks(frame, other.dropoff, one.dropoff, b.dropoff, a.dropoff)
 
   deadline = a.latest + one.direct * service.seconds_per_block + a.max_detour
   arrival_in_ticks(frame, one.earliest, pickups, other.latest, a.earliest, b.latest)

@@ -31,18 +31,10 @@ proof fn count_below_grows(items: [Sorting], low: Int, high: Int) {
   }
 }
 
-proof fn counts_itself(items: [Sorting], at: Int, end: Int) {
-  require 0 <= at < end <= items.size
-  claim count_in(items[..at], items[at].bucket) < count_in(items[..end], items[at].bucket)
-}
-
 proof fn destinations_differ(items: [Sorting], at: Int, later: Int) {
   require 0 <= at < later < items.size
   claim destination(items, at) != destination(items, later)
 
-  counts_itself(items, at, later)
-  counts_itself(items, at, items.size)
-  counts_itself(items, later, items.size)
   count_below_grows(items, items[at].bucket, items[later].bucket)
   count_below_grows(items, items[later].bucket, items[at].bucket)
 }
@@ -55,14 +47,5 @@ proof fn no_room_for_repeats(order: [u32], unsorted: [u32]) {
   require every index in 0..unsorted.size { unsorted[index] == index }
   claim has_each_once(order)
 
-  prove every index in 0..order.size {
-    order.get(slot_of(order, index)) is some(found) and found == index
-  } by {
-    prove order.has(unsorted[index])
-  }
-
   pigeonhole_in_range(unsorted, index => slot_of(order, index), 0, order.size)
-  prove every slot in 0..order.size {
-    order[slot] < order.size and slot_of(order, order[slot]) == slot
-  }
 }

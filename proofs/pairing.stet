@@ -82,19 +82,6 @@ proof fn places_pairs(partner_of: [u32], leaders: [u32], trip_of: [u32], trips: 
   claim every index, partner in partner_of {
     trips.count(offer => promises.is_on(offer, index)) == Int(partner != index)
   }
-
-  prove finds_trips(trip_of, trips)
-  prove every index, partner in partner_of {
-    trips.count(offer => promises.is_on(offer, index)) == Int(partner != index)
-  } by {
-    prove (trip_of[index] != no_trip) == (partner != index)
-    is_on_one_trip(trips, index, trip_of[index])
-  }
-}
-
-proof fn is_on_one_trip(trips: [Trip], index: Int, position: Int) {
-  require every at in 0..trips.size { promises.is_on(trips[at], index) == (at == position) }
-  claim trips.count(offer => promises.is_on(offer, index)) == Int(0 <= position < trips.size)
 }
 
 proof fn offers_the_choice(
@@ -122,7 +109,6 @@ proof fn offers_the_choice(
     }
 
     partner = Int(partner_of[one])
-    prove promises.does_as_well(service, requests, one, partner, other)
     prove partner_of[partner] == one
     at = leaders.find_where(leader => leader == min(one, partner)) else 0
     prove 0 <= at < trips.size
@@ -130,7 +116,6 @@ proof fn offers_the_choice(
       and trips[at].b.request == max(one, partner)
     promises.orders_mirror(service, requests[a], requests[b])
     promises.orders_mirror(service, requests[one], requests[partner])
-    prove promises.takes_precedence(service, requests, trips[at], a, b)
   }
 }
 
@@ -144,10 +129,6 @@ proof fn has_a_rival(made: Plan, a: Size, b: Size) {
     (made.trip_of[a] != no_trip and made.shared[made.trip_of[a]].seconds_saved >= would_save)
       or (made.trip_of[b] != no_trip and made.shared[made.trip_of[b]].seconds_saved >= would_save)
   }
-
-  requests = batch_of(made.requests)
-  unfold promises.offers_best_first(made.service, requests, made.shared)
-  prove requests[a] == made.requests[a].unpacked() and requests[b] == made.requests[b].unpacked()
 }
 
 proof fn shares_a_trip(made: Plan, a: Size, b: Size) {
@@ -162,11 +143,7 @@ proof fn shares_a_trip(made: Plan, a: Size, b: Size) {
   }
 
   requests = batch_of(made.requests)
-  unfold promises.offers_best_first(made.service, requests, made.shared)
   promises.orders_mirror(made.service, requests[a], requests[b])
-  if is_paired {
-    prove promises.states_its_saving(made.service, requests, made.shared[made.trip_of[a]])
-  }
 }
 
 spec fn Plan.has_pair(self, index: Int, found: Pair) -> Bool {

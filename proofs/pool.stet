@@ -123,7 +123,5 @@ spec fn are_most<N: Width>(most: [N; per_block], hits: [Hit<N>], least: N) -> Bo
 
 proof fn turns_round(mask: u32, by_lanes: masks.Lane32, k: masks.Lane32) {
   claim has_bit32(mask.rotate_right(by_lanes), (k + per_block - by_lanes) % per_block)
-      == has_bit32(mask, k) by {
-    cases by_lanes
-  }
+    == has_bit32(mask, k)
 }

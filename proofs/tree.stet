@@ -119,7 +119,6 @@ proof fn Tree.saves_plainly(self, frame: Frame, requests: [Request]) {
       requests[@index_of(other)],
     )
   } by {
-    unfold @saved(slot, other)
     lanes.answers_plainly<N>(
       frame,
       @lane_of(slot),
