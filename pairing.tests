@@ -95,3 +95,10 @@ test "every pair's verdict is true" (world: World, size: u8, seed: u32) {
     }
   }
 }
+
+test "of two rivals, a verdict names the one that saves more, or else A's" {
+  made =
+    plan(town, [along(0, 10), along(0, 10), along(5, 15), along(5, 15), along(8, 20), along(8, 20)])
+  (a, b, rival) = each((0, 2, 0), (2, 0, 2), (0, 4, 4), (4, 0, 4))
+  expect made.explain(a, b) is :outranked(lost) and lost.rival.a == rival
+}
