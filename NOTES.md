@@ -20,6 +20,8 @@
 5. The feasible pairs are exactly those that a plain check of each pair finds.
 6. My request is in the plan exactly once.
 7. If two of us weren't paired, the reason that we're given is true.
+8. If two of us could save driving together, we're paired, or one of us has a trip that saves at least
+   as much.
 
 ## Other rules
 - Of pairs that save the same, the one with the earlier request in the batch goes first, and then the
@@ -36,5 +38,6 @@
   or else A's detour, or else B's.
 - A pair whose only orders within its limits save nothing is refused for that, even if an order that
   breaks a limit would have saved.
+- An outranked pair's rival is whichever of its two requests' trips saves more, or A's if they tie.
 - Asking about a request that isn't in the batch, or about one paired with itself, is the caller's
   bug, and panics.

@@ -85,23 +85,57 @@ To measure a large city's load: `stet build bench/dispatch.stet -o tmp/dispatch 
 other sizes: `stet build bench/main.stet -o tmp/bench && tmp/bench 1000 10000`.
 
 ## What's proved
-These hold for every plan that's returned. [promises.stet](promises.stet) defines their terms.
+These hold for every batch, on every call that returns. The claims are in [pairing.stet](pairing.stet)
+and [request.stet](request.stet). [promises.stet](promises.stet) defines their terms, and calls none of
+the code that it judges. Its *plain check* asks whether two parties fit in a car, and whether any order
+and any timing at all would keep their limits.
+
+**Trips**
 - Every trip, shared or solo, can be driven in its times, takes its passengers where they asked, and
   keeps their pickup windows, their detour limits and the seat count.
+- A shared trip saves driving. Its `seconds_saved` is what its itinerary saves, and no order that keeps
+  the pair's limits saves more.
 - A trip's fare is the tariff for its itinerary. The shares add up to it to the cent, and nobody pays
-  more than for riding alone.
-- `explain` says `:refused` exactly when no order and no timing would keep the pair's limits and save
-  driving.
+  more than for riding alone. Each `solo_cents` is the true solo fare, and the shares are in proportion
+  to those, to the nearest cent.
 
-The SIMD search isn't proved. Each pair that it chooses is checked on every call by the proved code,
-and `plan` panics rather than offer one that fails.
+**Plans**
+- Every request is in the plan exactly once, and is in `too_large` only if no car can seat it. Each
+  list is in the batch's order.
+- Every pair that could share and save driving is offered, unless one of the two is on a trip that saves
+  more, or that saves as much and is earlier in the batch. So no two passengers are sent alone who could
+  have shared.
+- `trip_for` gives the shared trip that a request is on, and none if there isn't one.
+
+**Feasible pairs**
+- `feasible_pairs` lists exactly the pairs that pass the plain check, each once, in order, and with the
+  most that it could save.
+
+**Verdicts**
+- `explain` says `:paired` exactly when the two share a trip, and `:refused` exactly when no order and
+  no timing would keep their limits and save driving.
+- A refusal's numbers are true. For each order it names a limit that's broken, and some timing misses
+  that limit by just the excess given, while none that keeps the earlier limits misses it by less.
+- An `:outranked` pair would save what it says. Its rival is a trip of the plan that has one of the
+  two, and saves at least as much.
+- `trip_for` and `explain` don't panic, given requests of the batch (two different ones, for `explain`).
+
+**Requests**
+- `Request.new` accepts exactly the numbers that are in range, and keeps them as they're given.
+
+The proofs go through the search that ships: its lanes in both widths, its bounds, its layout, and its
+workers, in any number and with turns of any length. Their lemmas are in [proofs/](proofs). They take
+it from Stet that vector instructions and threads give what a plain loop would, and that its library's
+sorts are right.
 
 ## What's only tested
-- The feasible pairs and their savings are exactly those that a plain check finds, and the chosen
-  pairs are those that sorting by saving gives. The plain version is in [plain.tests](plain.tests).
-- A bound never rules out a pair that's wanted, and workers that search at once choose the same pairs.
-- Every request is in the plan exactly once.
-- The details of a verdict are true: which limit, by how much, and which trip outranked the pair.
-- The built vector code, on threads and with and without AVX-512, agrees with `explain` on every pair
-  of four batches of 3,000 requests, and on a sample of the pairs in batches of 40,000 and 66,000
+- `plan` and `feasible_pairs` return at all, and don't panic or run forever. Tests compare them with the
+  plain version in [plain.tests](plain.tests): whole on batches of up to 2,100 requests, and town by town
+  on batches of up to 34,000 that are made of separate towns. A batch of 2^32 requests or more panics.
+- The built program, on real threads and with and without AVX-512, agrees with `explain` on every pair
+  of 64 batches of up to 4,097 requests, and on a sample of the pairs in batches of 40,000 and 66,000
   ([crosscheck/](crosscheck/main.stet)).
+- Of the times that would keep a trip's limits, it has those that [NOTES.md](NOTES.md) describes.
+- The words in which a verdict is printed, and which number `InvalidRequest` blames.
+
+Speed and memory are only measured, by hand.
