@@ -131,7 +131,7 @@ sorts are right.
 ## What's only tested
 - `plan` and `feasible_pairs` return at all, and don't panic or run forever. Tests compare them with the
   plain version in [plain.tests](plain.tests): whole on batches of up to 2,100 requests, and town by town
-  on batches of up to 34,000 that are made of separate towns. A batch of 2^32 requests or more panics.
+  on batches of up to 34,131 that are made of separate towns. A batch of 2^32 requests or more panics.
 - The built program, on real threads and with and without AVX-512, agrees with `explain` on every pair
   of 64 batches of up to 4,097 requests, and on a sample of the pairs in batches of 40,000 and 66,000
   ([crosscheck/](crosscheck/main.stet)).
