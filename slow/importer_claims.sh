@@ -1,0 +1,68 @@
+#!/bin/sh
+# Proves a user's program that relies on the claims of each public call. Run it from the project's
+# top after changing a proof, or code that's proved. It takes a few minutes.
+#
+# An importer proves again whatever it relies on, and more strictly than `stet prove` does here: it
+# doesn't take it for granted that a closure in a claim returns.
+set -e
+package=$PWD
+work=$(mktemp -d)
+trap 'rm -rf "$work"' EXIT
+
+cd "$work"
+stet new app tool empty
+cd app
+stet add "$package" rides/pairing
+cat >src/main.stet <<'END'
+import rides/pairing { Pair, Plan, Request, Service }
+
+fn ask(opens: Int) -> Request {
+  claim if succeeds { result.earliest == opens }
+
+  Request.new((0, 0), (12, 8), window: (opens, 300), max_detour: 240)
+}
+
+fn dispatch(service: Service, requests: [Request]) -> Plan {
+  claim every trip in result.shared {
+    trip.a.cents + trip.b.cents == trip.fare_cents
+      and trip.a.cents <= trip.a.solo_cents
+      and requests[trip.a.request].seats + requests[trip.b.request].seats <= service.seats
+  }
+
+  claim every trip in result.solo { trip.stops[0].time <= requests[trip.stops[0].request].latest }
+  claim every index in result.too_large { requests[index].seats > service.seats }
+  claim result.shared.strictly_sorted((one, other) => one.a.request < other.a.request)
+
+  pairing.plan(service, requests)
+}
+
+fn is_riding(plan: Plan, index: Size) -> Bool {
+  claim result == any trip in plan.shared { trip.a.request == index or trip.b.request == index }
+
+  plan.trip_for(index) is some(_)
+}
+
+fn lost_by(plan: Plan, a: Size, b: Size) -> Int {
+  claim result >= 0
+
+  match plan.explain(a, b) {
+    :outranked(lost) => lost.rival.seconds_saved - lost.would_save
+    :refused(:saves_nothing(extra)) => extra
+    else => 0
+  }
+}
+
+fn choices(service: Service, requests: [Request]) -> List<Pair> {
+  claim every pair in result { pair.a < pair.b < requests.size }
+
+  pairing.feasible_pairs(service, requests)
+}
+
+fn main() {
+  service = Service { seats: 4, seconds_per_block: 30, base_cents: 250, cents_per_block: 45 }
+  requests = [ask(0), ask(10), ask(20)]
+  plan = dispatch(service, requests)
+  Console.print("{is_riding(plan, 0)} {lost_by(plan, 0, 2)} {choices(service, requests).size}")
+}
+END
+stet prove --thorough
