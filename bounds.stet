@@ -365,7 +365,10 @@ pub inline fn Bounds.may_share(self, one: Lane<N>) -> u32 {
     }
   }
 
-  @occupied & masks.bitmask_x32(k => may_share(one, @get(k)))
+  // An importer can't prove the claim if `may_share` is called in the mask's closure.
+  var hopeful = [false; per_block]
+  for k in 0..per_block { hopeful[k] = may_share(one, @get(k)) }
+  @occupied & masks.bitmask_x32(k => hopeful[k])
 }
 
 // A bit for each set that may beat a request of this rank and saving, given what `most_saved` said.

@@ -3,7 +3,9 @@ import ./request { Request }
 import ./samples { World, along, town }
 
 fn block_of<N: Width>(frame: Frame, requests: [Request]) -> Block<N> {
-  Block<N>.new(requests.size, k => frame.lane(requests[k]))
+  var block = Block<N>.blank()
+  block.fill(frame, requests, List.filled_by(requests.size, index => u32(index)))
+  block
 }
 
 // Small sets have tight bounds, so these are a lone request, a pair, and then the two together.

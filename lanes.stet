@@ -212,13 +212,9 @@ pub inline fn Frame.lane(self, request: Request) -> Lane<Int> {
   }
 }
 
-// Returns a block whose first `size` lanes are `lane_at(k)`. The rest are zeros.
-pub inline fn Block.new(size: Size, lane_at: fn(Size) -> Lane<Int>) -> Block<N> {
-  require size <= per_block
-  claim every k in 0..size { ints(result.get(k)) == lane_at(k) }
-
+pub inline fn Block.blank() -> Block<N> {
   (small, large) = ([N.small(0); per_block], [N.large(0); per_block])
-  var block = Block<N> {
+  Block<N> {
     pickup_u: small,
     pickup_v: small,
     dropoff_u: small,
@@ -233,25 +229,34 @@ pub inline fn Block.new(size: Size, lane_at: fn(Size) -> Lane<Int>) -> Block<N> 
     deadline_seconds: small,
     seats: large,
   }
+}
 
-  for k in 0..size {
-    lane = lane_at(k)
-    block.pickup_u[k] = N.small(lane.pickup.u)
-    block.pickup_v[k] = N.small(lane.pickup.v)
-    block.dropoff_u[k] = N.small(lane.dropoff.u)
-    block.dropoff_v[k] = N.small(lane.dropoff.v)
-    block.direct[k] = N.small(lane.direct)
-    block.longest_ride[k] = N.small(lane.longest_ride)
-    block.earliest[k] = N.large(lane.earliest.ticks)
-    block.earliest_seconds[k] = N.small(lane.earliest.seconds)
-    block.latest[k] = N.large(lane.latest.ticks)
-    block.latest_seconds[k] = N.small(lane.latest.seconds)
-    block.deadline[k] = N.large(lane.deadline.ticks)
-    block.deadline_seconds[k] = N.small(lane.deadline.seconds)
-    block.seats[k] = N.large(lane.seats)
+// Gives a block's first lanes to the requests at these positions in a batch.
+pub inline fn Block.fill(edit self, frame: Frame, requests: [Request], members: [u32]) {
+  require members.size <= per_block
+  claim every k, index in members {
+    if requests.get(index) is some(request) and frame.covers(request) {
+      frame.is_lane_of(ints(@get(k)), request)
+    }
   }
 
-  block
+  for index in members { requests.prefetch(index) }
+  for k, index in members {
+    lane = frame.lane(requests[index])
+    @pickup_u[k] = N.small(lane.pickup.u)
+    @pickup_v[k] = N.small(lane.pickup.v)
+    @dropoff_u[k] = N.small(lane.dropoff.u)
+    @dropoff_v[k] = N.small(lane.dropoff.v)
+    @direct[k] = N.small(lane.direct)
+    @longest_ride[k] = N.small(lane.longest_ride)
+    @earliest[k] = N.large(lane.earliest.ticks)
+    @earliest_seconds[k] = N.small(lane.earliest.seconds)
+    @latest[k] = N.large(lane.latest.ticks)
+    @latest_seconds[k] = N.small(lane.latest.seconds)
+    @deadline[k] = N.large(lane.deadline.ticks)
+    @deadline_seconds[k] = N.small(lane.deadline.seconds)
+    @seats[k] = N.large(lane.seats)
+  }
 }
 
 inline fn magnitude<N: Width>(n: N) -> N {

@@ -4,7 +4,8 @@ import ./samples { World, along, town }
 
 fn expect_plain_savings<N: Width>(service: Service, requests: [Request]) {
   frame = Frame.new(service, requests)
-  block = Block<N>.new(requests.size, k => frame.lane(requests[k]))
+  var block = Block<N>.blank()
+  block.fill(frame, requests, List.filled_by(requests.size, index => u32(index)))
   for a in 0..requests.size {
     one = block.get(a)
     saved = block.savings(one, N.from_large(N.large(service.seats)) - one.seats)

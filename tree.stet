@@ -3,7 +3,6 @@
 
 part proofs/tree
 
-import parallel
 import cpu/simd512
 import ./bounds { Bound, Bounds }
 import ./lanes { Block, Frame, Lane, Width, ints, per_block }
@@ -39,13 +38,16 @@ pub fn Tree.new(frame: Frame, requests: [Request], priorities: layout.Priorities
   claim result.stands_for(frame.service, requests)
 
   var order = layout.arrange(frame, requests, priorities)
-  blocks = parallel.filled_by(order.size.ceil_div(per_block), block => {
-    block_of<N>(frame, requests, order.chunk_up_to(block, per_block))
-  })
 
-  prove every slot in 0..order.size {
-    frame.is_lane_of(lane_in(blocks, slot), requests[order[slot]])
-  }
+  // An importer can't prove the claims if this is a `parallel.filled_by`, whose closure may panic.
+  var blocks = List.filled(order.size.ceil_div(per_block), Block<N>.blank())
+  blocks.parallel_each((at, edit block) => {
+    invariant every slot in 0..min(at * per_block, order.size) {
+      frame.is_lane_of(lane_in(blocks, slot), requests[order[slot]])
+    }
+
+    block.fill(frame, requests, order.chunk_up_to(at, per_block))
+  })
 
   order.grow_to(blocks.size * per_block, 0)
   var made = Tree {
@@ -61,17 +63,6 @@ pub fn Tree.new(frame: Frame, requests: [Request], priorities: layout.Priorities
   made.add_bounds()
   proof made.saves_plainly(frame, requests)
   made
-}
-
-inline fn block_of<N: Width>(frame: Frame, requests: [Request], members: [u32]) -> Block<N> {
-  claim members.size <= per_block and every k, index in members {
-    if requests.get(index) is some(request) and frame.covers(request) {
-      frame.is_lane_of(ints(result.get(k)), request)
-    }
-  }
-
-  for index in members { requests.prefetch(index) }
-  Block<N>.new(members.size, k => frame.lane(requests[members[k]]))
 }
 
 simd fn Tree.add_bounds(edit self) {
