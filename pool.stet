@@ -44,7 +44,7 @@ pub const no_index: u32 = 0xffff_ffff
 // A possible partner, and the blocks that it saves.
 pub data Candidate<N> { saved: N, index: u32, slot: u32 }
 
-pub fn Pool.new(all: Tree<N>) -> Pool<N> {
+internal fn Pool.new(all: Tree<N>) -> Pool<N> {
   proved require all.has_bounds()
   claim result.is_of(all)
   claim every slot in 0..all.size { result.waits(slot) }
@@ -94,7 +94,7 @@ fn threshold(waiting: u32) -> u32 { u32((waiting.count_ones() * 7 + 8) / 8 * Int
 
 // Shrinks the bounds that searches have been using to the requests that are left. It changes no
 // answer, but searches slow down unless it's called from time to time.
-pub simd fn Pool.tighten(edit self, all: Tree<N>) {
+internal simd fn Pool.tighten(edit self, all: Tree<N>) {
   proved require @is_of(all)
   claim @is_of(all) and @waiting == old @waiting
 
@@ -137,7 +137,7 @@ pub simd fn Pool.tighten(edit self, all: Tree<N>) {
 
 // Returns the request that saves the most driving with this one, or `rival` if none beats it. Of
 // those that tie, it's the earliest in the batch. Both have to be waiting.
-pub simd fn Pool.best_partner(
+internal simd fn Pool.best_partner(
   edit self,
   all: Tree<N>,
   slot: Size,

@@ -31,7 +31,7 @@ pub type Tree<N: Width> {
 // Every index fits a u32, and leaves its greatest value free.
 const most_requests = 0xffff_ffff
 
-pub fn Tree.new(frame: Frame, requests: [Request], priorities: layout.Priorities) -> Tree<N> {
+internal fn Tree.new(frame: Frame, requests: [Request], priorities: layout.Priorities) -> Tree<N> {
   require requests.size <= most_requests
   proved require frame.suits<N>() and every request in requests { frame.covers(request) }
   claim result.size == requests.size and result.has_bounds()

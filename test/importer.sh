@@ -16,3 +16,10 @@ block stet >src/main.stet
 stet release
 out/main >printed
 block text | diff - printed
+
+# A program with no claims shouldn't have to prove the search again, which takes minutes. It would
+# if a function with a `proved require` were `pub` and not `internal`.
+if [ -e proofs/found ]; then
+  echo "the release had to search for the package's proofs"
+  exit 1
+fi
