@@ -56,3 +56,15 @@ test "and in one of more than 32 groups" {
   set_time_limit(120s)
   expect_plain_in_each_town(1101, 31, 7)
 }
+
+// The number of blocks that the first request of a batch is tried against, lane by lane.
+fn blocks_tried(service: Service, requests: [Request]) -> Size {
+  all = Tree<i16>.new(Frame.new(service, requests), requests, layout.for_listing)
+  var job = Job<i16> {}
+  job.find(all, all.slots()[..1])
+  job.nearby.size
+}
+
+test "parties that can't fit together aren't tried one by one" {
+  expect blocks_tried(town, List.filled(320, Request { ..along(0, 9), seats: 3 })) == 0
+}
