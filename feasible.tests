@@ -1,5 +1,5 @@
 import ./plain
-import ./samples { World, along, town }
+import ./samples { Obstacle, World, along, town }
 
 test "the feasible pairs are those of the plain check" (world: World, size: u8, seed: u32) {
   (service, requests) = samples.batch(world, size % 50, seed)
@@ -67,4 +67,12 @@ fn blocks_tried(service: Service, requests: [Request]) -> Size {
 
 test "parties that can't fit together aren't tried one by one" {
   expect blocks_tried(town, List.filled(320, Request { ..along(0, 9), seats: 3 })) == 0
+}
+
+test "whichever limit keeps a request from a crowd, only its own block is tried" (
+  obstacle: Obstacle,
+  seed: u32,
+) {
+  (service, requests) = samples.with_outsider(obstacle, seed)
+  expect blocks_tried(service, requests) <= 1
 }

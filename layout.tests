@@ -20,6 +20,20 @@ test "similar requests share a block" {
   }
 }
 
+test "so do those that differ in any one way that decides a pair" {
+  usual = along(0, 9)
+  other = each(
+    along(50, 9),
+    along(0, 50),
+    Request { ..usual, earliest: 5000 },
+    Request { ..usual, seats: 3 },
+  )
+
+  requests = List.filled_by(128, index => if index % 2 == 0 { usual } else { other })
+  order = arrange(Frame.new(town, requests), requests, each(for_choosing, for_listing))
+  expect order.chunks(per_block).all(block => block.all(index => index % 2 == block[0] % 2))
+}
+
 test "each block is in the batch's order" (world: World, size: u8, seed: u32) {
   (service, requests) = samples.batch(world, 1 + Int(size), seed)
   order = arrange(Frame.new(service, requests), requests, for_listing)

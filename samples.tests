@@ -80,3 +80,18 @@ fn draw(edit rng: random.Rng, world: World, low: Int, tiny: Int, city: Int, extr
     :extreme => if rng.chance(0.5) { low + rng.below(2) } else { extreme - rng.below(2) }
   }
 }
+
+pub type Obstacle = seats | window | detour
+
+// A tiny batch of several groups, whose first request can't share with any other because of just
+// one kind of limit.
+pub fn with_outsider(obstacle: Obstacle, seed: u32) -> (Service, List<Request>) {
+  (service, crowd) = batch(:tiny, 3000, seed)
+  outsider = match obstacle {
+    :seats => Request { ..along(-1, 2), seats: service.seats }
+    :window => Request { ..along(-1, 2), earliest: 5000 }
+    :detour => Request { ..along(490, 500), max_detour: 0 }
+  }
+
+  (service, [outsider] + crowd)
+}
