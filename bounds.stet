@@ -15,6 +15,7 @@ pub data Bound<N> {
   earliest: N,
   latest: N,
   deadline: N,
+  seats: N,
 
   // Roughly how early in the batch its first request is, which settles most ties.
   rank: N,
@@ -31,6 +32,7 @@ pub spec fn Bound.covers<N: Width>(self, lane: Lane<Int>, rank: Int) -> Bool {
     and lane.earliest.ticks >= @earliest.int()
     and lane.latest.ticks <= @latest.int()
     and lane.deadline.ticks <= @deadline.int()
+    and lane.seats >= @seats.int()
     and rank >= @rank.int()
 }
 
@@ -49,6 +51,7 @@ pub type Bounds<N: Width> {
   earliest: [N.Large; per_block],
   latest: [N.Large; per_block],
   deadline: [N.Large; per_block],
+  seats: [N.Large; per_block],
   rank: [N.Small; per_block],
 }
 
@@ -80,6 +83,7 @@ pub fn Bounds.new() -> Bounds<N> {
     earliest: large,
     latest: large,
     deadline: large,
+    seats: large,
     rank: small,
   }
 }
@@ -105,6 +109,7 @@ inline fn Bounds.get(self, k: masks.Lane32) -> Bound<N> {
     earliest: N.from_large(@earliest[k]),
     latest: N.from_large(@latest[k]),
     deadline: N.from_large(@deadline[k]),
+    seats: N.from_large(@seats[k]),
     rank: N.from_small(@rank[k]),
   }
 }
@@ -124,6 +129,7 @@ pub inline fn Bounds.set(edit self, k: masks.Lane32, bound: Bound<N>) {
   @earliest[k] = N.large(bound.earliest.int())
   @latest[k] = N.large(bound.latest.int())
   @deadline[k] = N.large(bound.deadline.int())
+  @seats[k] = N.large(bound.seats.int())
   @rank[k] = N.small(bound.rank.int())
 }
 
@@ -166,6 +172,7 @@ inline fn alone<N: Width>(lane: Lane<N>) -> Bound<N> {
     earliest: lane.earliest.ticks,
     latest: lane.latest.ticks,
     deadline: lane.deadline.ticks,
+    seats: lane.seats,
     rank: 0,
   }
 }
@@ -181,6 +188,7 @@ inline fn around<N: Width>(which: u32, at: fn(masks.Lane32) -> Bound<N>) -> Boun
     earliest: least(which, k => at(k).earliest),
     latest: greatest(which, k => at(k).latest),
     deadline: greatest(which, k => at(k).deadline),
+    seats: least(which, k => at(k).seats),
     rank: least(which, k => at(k).rank),
   }
 }
@@ -369,6 +377,15 @@ pub inline fn Bounds.may_share(self, one: Lane<N>) -> u32 {
   var hopeful = [false; per_block]
   for k in 0..per_block { hopeful[k] = may_share(one, @get(k)) }
   @occupied & masks.bitmask_x32(k => hopeful[k])
+}
+
+// A bit for each set that may have a party that fits in this many seats.
+pub inline fn Bounds.may_fit(self, spare_seats: N) -> u32 {
+  claim every k in 0..per_block, other: Lane<Int>, rank: Int {
+    if @covers(k, other, rank) and other.seats <= spare_seats.int() { has_bit32(result, k) }
+  }
+
+  masks.bitmask_x32(k => N.from_large(@seats[k]) <= spare_seats)
 }
 
 // A bit for each set that may beat a request of this rank and saving, given what `most_saved` said.

@@ -244,10 +244,11 @@ inline fn find_nearby<N: Width>(
   claim is_nearby(all, slot, nearby, all.on_groups.size * per_group)
 
   nearby.clear()
+  spare_seats = all.spare_seats(one)
   for top, on_groups in all.on_groups {
     invariant is_nearby(all, slot, nearby, top * per_group)
 
-    groups = on_groups.may_share(one)
+    groups = on_groups.may_share(one) & on_groups.may_fit(spare_seats)
     prove every other in 0..all.size {
       if other / per_group / per_block == top and is_feasible(all, slot, other) {
         has_bit32(groups, other / per_group % per_block)
@@ -261,7 +262,7 @@ inline fn find_nearby<N: Width>(
       invariant is_nearby(all, slot, nearby, (top * per_block + k) * per_block)
 
       group = top * per_block + k
-      blocks = all.on_blocks[group].may_share(one)
+      blocks = all.on_blocks[group].may_share(one) & all.on_blocks[group].may_fit(spare_seats)
       prove every other in 0..all.size {
         if other / per_group == group and is_feasible(all, slot, other) {
           has_bit32(blocks, other / per_block % per_block)

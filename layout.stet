@@ -11,31 +11,33 @@ import sorted/numbers
 import ./lanes { Frame, per_block }
 import ./request { Request }
 
-const axes = 6
+const axes = 7
 const most_parts = 4
 const sample_size = 16
 const buckets = 64
 
-// A request's pickup, drop-off, length and time.
+// A request's pickup, drop-off, length, time and seats.
 type Keys = [u32; axes]
 
 inline fn keys_of(frame: Frame, request: Request) -> Keys {
   (from, to) = (frame.place(request.pickup), frame.place(request.dropoff))
   length = request.pickup.blocks_to(request.dropoff)
   time = (request.earliest + min(request.latest, frame.start + frame.horizon)) / 2 - frame.start
-  [u32(from.u), u32(from.v), u32(to.u), u32(to.v), u32(length), u32(time)]
+  seats = min(request.seats, frame.service.seats)
+  [u32(from.u), u32(from.v), u32(to.u), u32(to.v), u32(length), u32(time), u32(seats)]
 }
 
 // Whether a batch is large enough for threads to pay.
 pub fn is_large(size: Size) -> Bool { size > 1024 }
 
 // How much it matters that a block's requests are alike in each way, next to their drop-offs.
-pub data Priorities { pickup: F32, length: F32, time: F32 }
+// `seats` is the number of blocks that a whole car's worth of difference counts as.
+pub data Priorities { pickup: F32, length: F32, time: F32, seats: F32 }
 
 // These were found by trial. What a pair saves depends on both ends and its length, but whether
 // it's feasible depends most on where and when it's picked up.
-pub const for_choosing = Priorities { pickup: 1.4, length: 1.4, time: 0.5 }
-pub const for_listing = Priorities { pickup: 2.5, length: 0.5, time: 1.5 }
+pub const for_choosing = Priorities { pickup: 1.4, length: 1.4, time: 0.5, seats: 120.0 }
+pub const for_listing = Priorities { pickup: 2.5, length: 0.5, time: 1.5, seats: 10.0 }
 
 // Whether a list of n numbers has each of those below n, and so has none twice.
 pub spec fn has_each_once(order: [u32]) -> Bool {
@@ -66,10 +68,11 @@ pub fn arrange(frame: Frame, requests: [Request], priorities: Priorities) -> Lis
     requests.map(request => keys_of(frame, request))
   }
 
-  Priorities { pickup, length, time } = priorities
+  Priorities { pickup, length, time, seats } = priorities
   per_second = time / F32(frame.service.seconds_per_block)
+  per_seat = seats / F32(frame.service.seats)
   spec unsorted = order
-  divide_with_room(keys, [pickup, pickup, 1.0, 1.0, length, per_second], edit order)
+  divide_with_room(keys, [pickup, pickup, 1.0, 1.0, length, per_second, per_seat], edit order)
   proof no_room_for_repeats(order, unsorted)
   order
 }

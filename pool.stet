@@ -196,8 +196,10 @@ inline fn Pool.search(edit self, all: Tree<N>, slot: Size, rival: Candidate<N>) 
     }
 
     group_hopes = @on_groups[top].most_saved(one)
-    var left =
-      from_home(contenders(all, proof_only(slot), @on_groups[top], group_hopes, best, rank), home)
+    var left = from_home(
+      contenders(all, one, proof_only(slot), @on_groups[top], group_hopes, best, rank),
+      home,
+    )
     while left != 0 {
       invariant @is_no_worse(all, slot, best, rival) and rank.int() == all.rank_of(best.index)
       invariant every other in 0..all.size {
@@ -212,13 +214,13 @@ inline fn Pool.search(edit self, all: Tree<N>, slot: Size, rival: Candidate<N>) 
       group = top * per_block + take_next(edit left, home)
       @searched[top] |= bit(group)
       hopes = @on_blocks[group].most_saved(one)
-      hopeful = contenders(all, proof_only(slot), @on_blocks[group], hopes, best, rank)
+      hopeful = contenders(all, one, proof_only(slot), @on_blocks[group], hopes, best, rank)
       enqueue(edit @queue, edit groups, edit blocks, Queued { group: u32(group), blocks: hopeful })
       if blocks >= queue_size {
         @try_queued(all, one, proof_only(slot), proof_only(groups), blocks, edit best)
         (groups, blocks, rank) = (0, 0, all.rank(best.index))
         left &= from_home(
-          contenders(all, proof_only(slot), @on_groups[top], group_hopes, best, rank),
+          contenders(all, one, proof_only(slot), @on_groups[top], group_hopes, best, rank),
           home,
         )
       }
@@ -235,13 +237,15 @@ inline fn Pool.search(edit self, all: Tree<N>, slot: Size, rival: Candidate<N>) 
 // `slot` only tells the proof whose partner is sought, and isn't compiled.
 inline fn contenders<N: Width>(
   all: Tree<N>,
+  one: Lane<N>,
   slot: ProofOnly<Size>,
   sets: Bounds<N>,
   hopes: [N; per_block],
   best: Candidate<N>,
   rank: N,
 ) -> u32 {
-  proved require slot < all.size and sets.are_hopes(hopes, all.lane_of(slot))
+  proved require slot < all.size and ints(one) == all.lane_of(slot)
+  proved require sets.are_hopes(hopes, all.lane_of(slot))
   proved require best.saved > 0 and rank.int() == all.rank_of(best.index)
   claim every other in 0..all.size, k in 0..per_block {
     if all.is_under(sets, k, other) and beats(all, slot, other, best) { has_bit32(result, k) }
@@ -249,7 +253,7 @@ inline fn contenders<N: Width>(
     all.ranks_rise(all.index_of(other), best.index)
   }
 
-  sets.may_beat(hopes, best.saved, rank)
+  sets.may_beat(hopes, best.saved, rank) & sets.may_fit(all.spare_seats(one))
 }
 
 // Turns a mask of groups round, so that its lowest bit is for the one in home's lane.

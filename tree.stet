@@ -123,6 +123,9 @@ pub inline fn Tree.lane(self, slot: Size) -> Lane<N> {
 
 pub inline fn Tree.index(self, slot: Size) -> u32 { @indexes[slot] }
 
+// The seats that a car has left once a request's party is in it.
+pub inline fn Tree.spare_seats(self, one: Lane<N>) -> N { N.from_large(@car_seats) - one.seats }
+
 // What one request saves with each of a block's.
 pub inline fn Tree.savings(self, block: Size, one: Lane<N>) -> [N; per_block] {
   claim every slot in 0..@size {
@@ -133,7 +136,7 @@ pub inline fn Tree.savings(self, block: Size, one: Lane<N>) -> [N; per_block] {
     }
   }
 
-  @blocks[block].savings(one, N.from_large(@car_seats) - one.seats)
+  @blocks[block].savings(one, @spare_seats(one))
 }
 
 // The slot of each request.
