@@ -85,6 +85,7 @@ Verdict is Shown {
 pub fn plan(service: Service, requests: [Request]) -> Plan {
   claim result.service == service and batch_of(result.requests) == requests
   claim every offer in result.shared { promises.is_rideable(service, requests, offer) }
+  claim every offer in result.shared { promises.is_prompt(service, requests, offer) }
   claim every offer in result.shared { promises.is_fairly_priced(service, requests, offer) }
   claim every offer in result.shared { promises.is_divided_in_proportion(service, requests, offer) }
   claim every offer in result.shared { promises.states_its_saving(service, requests, offer) }
@@ -189,6 +190,7 @@ fn trips_of(
   claim are_trips_of(partner_of, leaders, result)
   claim every offer in result {
     promises.is_rideable(service, requests, offer)
+      and promises.is_prompt(service, requests, offer)
       and promises.is_fairly_priced(service, requests, offer)
       and promises.is_divided_in_proportion(service, requests, offer)
       and promises.states_its_saving(service, requests, offer)

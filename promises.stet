@@ -356,6 +356,24 @@ pub spec fn is_rideable(service: Service, requests: [Request], trip: Trip) -> Bo
     and requests[a].seats + requests[b].seats <= service.seats
 }
 
+// The seconds that a car has to spare between two stops.
+spec fn slack(service: Service, from: Stop, to: Stop) -> Int {
+  to.time - from.time - drive_time(service, from.place, to.place)
+}
+
+// Whether a trip wastes nobody's time. Its second pickup is as early as the windows allow, and the
+// car only waits there if the first pickup can't be any later. It doesn't wait anywhere else.
+pub spec fn is_prompt(service: Service, requests: [Request], trip: Trip) -> Bool {
+  [one, two, three, four] = trip.stops
+  first = requests.get(one.request) else return false
+  second = requests.get(two.request) else return false
+  wait = slack(service, one, two)
+  (two.time == second.earliest or (one.time == first.earliest and wait == 0))
+    and (wait == 0 or one.time == first.latest)
+    and slack(service, two, three) == 0
+    and slack(service, three, four) == 0
+}
+
 pub spec fn solo_fare(service: Service, request: Request) -> Int {
   service.base_cents + distance(request.pickup, request.dropoff) * service.cents_per_block
 }
@@ -399,11 +417,13 @@ pub spec fn states_its_saving(service: Service, requests: [Request], trip: Trip)
     and trip.seconds_saved == seconds_saved(service, a, b)
 }
 
-// Whether a solo trip can be driven, keeps its request's limits, and costs the solo fare.
+// Whether a solo trip starts as its window opens, takes just the direct drive's time, keeps its
+// request's limits, and costs the solo fare.
 pub spec fn is_direct_ride(service: Service, requests: [Request], trip: SoloTrip) -> Bool {
   index = trip.stops[0].request
   carries(service, requests, index, trip.stops[0], trip.stops[1])
-    and can_reach(service, trip.stops[0], trip.stops[1])
+    and trip.stops[0].time == requests[index].earliest
+    and slack(service, trip.stops[0], trip.stops[1]) == 0
     and requests[index].seats <= service.seats
     and trip.fare_cents == solo_fare(service, requests[index])
 }

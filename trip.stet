@@ -39,6 +39,7 @@ pub fn shared(service: Service, requests: [Request], a: Size, b: Size) -> Trip f
   require a < requests.size, b < requests.size, a != b
   claim if succeeds { result.a.request == a and result.b.request == b }
   claim if succeeds { promises.is_rideable(service, requests, result) }
+  claim if succeeds { promises.is_prompt(service, requests, result) }
   claim if succeeds { promises.is_fairly_priced(service, requests, result) }
   claim if succeeds { promises.is_divided_in_proportion(service, requests, result) }
   claim if succeeds { promises.states_its_saving(service, requests, result) }
@@ -76,9 +77,7 @@ pub fn solo(service: Service, requests: [Request], index: Size) -> SoloTrip? {
   require index < requests.size
   claim (result is none) == (requests[index].seats > service.seats)
   claim if result is some(trip) { promises.is_direct_ride(service, requests, trip) }
-  claim if result is some(trip) {
-    trip.stops[0].request == index and trip.stops[0].time == requests[index].earliest
-  }
+  claim if result is some(trip) { trip.stops[0].request == index }
 
   alone = requests[index]
   if alone.seats > service.seats { return none }
