@@ -6,7 +6,9 @@
   of its pairs could be feasible, or could be the best. The answers are the same either way.
 - **Does "by driving time saved" mean the best pair first, or the best total?** Pairs are chosen
   best first. So no two passengers are kept apart who'd save more together than each does now, but
-  another choice may save more in total (at most twice as much).
+  another choice may save more in total: 3% more on random batches of 16, and at most twice as much.
+- **Should waiting count against a saving?** Only driving does, and only the first passenger's detour
+  limit bounds the wait. So one who sets no limit may sit in the car for two hours, to save a block.
 - **Is a pair feasible if it saves no driving?** It's counted as feasible, since its limits hold,
   but it's never offered.
 - **Where are the cars?** The spec gives none, so a car is taken to be at a trip's first pickup

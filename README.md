@@ -56,7 +56,8 @@ A request is known by its position in the batch.
 
 The search's lanes have at most 32 bits, so the types have ranges: coordinates within ±30,000 blocks, times
 from 0 to 4 billion (Unix time fits), detours up to 100 million seconds, and 1 to 600 seconds a block.
-Seats and prices go up to a billion.
+Seats and prices go up to a billion. Building a `Service` with a number that's out of range panics, so
+check one from outside first, with `pairing.Seats.of`, `pairing.Pace.of` or `pairing.Price.of`.
 
 ## Speed
 Similar requests are put in blocks of 32. A request is first tried against bounds on the blocks, and
@@ -75,8 +76,11 @@ half as long again.
 | `trip_for` and `explain`, together | 0.1 µs | 0.1 µs |
 
 A handful of requests takes 1 to 3 µs. A batch that's over 1,333 blocks across, or that spans more than
-about 36,000 blocks' driving time, needs 32-bit lanes instead of 16, and is somewhat slower. If the
-bounds rule out little, the time grows with the square of the batch.
+about 36,000 blocks' driving time, needs 32-bit lanes instead of 16, and takes two or three times as
+long. A few requests that are far from the rest, in place or time, can make that ten times.
+
+If the bounds rule out little, the time grows with the square of the batch. That happens when a crowd
+all ask for the very same ride, at different times: `plan` takes 0.4 s for 20,000, and 7 s for 100,000.
 
 `plan`'s memory is in proportion to the requests, even if every pair is feasible, while
 `feasible_pairs` needs 24 bytes for each pair that it returns.
@@ -93,6 +97,8 @@ and any timing at all would keep their limits.
 **Trips**
 - Every trip, shared or solo, can be driven in its times, takes its passengers where they asked, and
   keeps their pickup windows, their detour limits and the seat count.
+- A solo trip starts when its window opens, and a shared trip's second pickup is as early as its order
+  allows. A car only ever waits at that pickup, and only if the first can't be put off any longer.
 - A shared trip saves driving. Its `seconds_saved` is what its itinerary saves, and no order that keeps
   the pair's limits saves more.
 - A trip's fare is the tariff for its itinerary. The shares add up to it to the cent, and nobody pays
@@ -128,6 +134,9 @@ workers, in any number and with turns of any length. Their lemmas are in [proofs
 it from Stet that vector instructions and threads give what a plain loop would, and that its library's
 sorts are right.
 
+Your own claims can rely on these. Stet then proves the search again in your project, which takes about
+three minutes the first time.
+
 ## What's only tested
 - `plan` and `feasible_pairs` return at all, and don't panic or run forever. Tests compare them with the
   plain version in [plain.tests](plain.tests): whole on batches of up to 2,100 requests, and town by town
@@ -135,7 +144,10 @@ sorts are right.
 - The built program, on real threads and with and without AVX-512, agrees with `explain` on every pair
   of 64 batches of up to 4,097 requests, and on a sample of the pairs in batches of 40,000 and 66,000
   ([crosscheck/](crosscheck/main.stet)).
-- Of the times that would keep a trip's limits, it has those that [NOTES.md](NOTES.md) describes.
+- Another project can add the package and release the example above ([test/importer.sh](test/importer.sh)),
+  and can prove its own claims about each call ([slow/importer_claims.sh](slow/importer_claims.sh), which
+  is run by hand).
+- A search passes over the blocks that seats, windows or detour limits rule out.
 - The words in which a verdict is printed, and which number `InvalidRequest` blames.
 
 Speed and memory are only measured, by hand.
