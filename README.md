@@ -77,7 +77,7 @@ half as long again.
 
 A handful of requests takes 1 to 3 µs. A batch that's over 1,333 blocks across, or that spans more than
 about 36,000 blocks' driving time, needs 32-bit lanes instead of 16, and takes two or three times as
-long. A few requests that are far from the rest, in place or time, can make that ten times.
+long. A few requests that are far from the rest, in place or time, can make it ten times.
 
 If the bounds rule out little, the time grows with the square of the batch. That happens when a crowd
 all ask for the very same ride, at different times: `plan` takes 0.4 s for 20,000, and 7 s for 100,000.

@@ -92,6 +92,7 @@ pub inline fn Tree.bound(self, block: Size, which: u32) -> Bound<N> {
       result.covers(@lane_of(slot), @rank_of(@index_of(slot)))
     }
   } by {
+    // A block's first lane is its earliest request, and so has its lowest rank.
     @rises(block * per_block + which.trailing_zeros(), slot)
   }
 

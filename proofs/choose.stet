@@ -174,7 +174,6 @@ proof fn ride_together<N: Width>(all: Tree<N>, waiting: Pool<N>, one: Int, other
   one_is_content(all, one, other)
   mates_are_mutual(all)
   all.indexes_differ(other, mate(all, one))
-  all.indexes_differ(one, mate(all, other))
 }
 
 // Whether each link is waiting, is the best partner of the one before, and is stronger than all

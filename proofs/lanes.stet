@@ -171,8 +171,6 @@ proof fn led_in_ticks(frame: Frame, one: Lane<Int>, other: Lane<Int>, a: Request
   claim promises.is_possible(frame.service, a, b, :abab) == can_leave_first(one, other)
   claim promises.is_possible(frame.service, a, b, :abba) == can_leave_last(one, other)
 
-  unfold frame.is_lane_of(one, a)
-  unfold frame.is_lane_of(other, b)
   service = frame.service
   (pickups, dropoffs) = (apart(one.pickup, other.pickup), apart(one.dropoff, other.dropoff))
   across = apart(other.pickup, one.dropoff)
