@@ -1,18 +1,7 @@
 # Notes
 
 ## Open questions
-- **Does "evaluates all pairs" mean each one singly?** It's taken to mean that every pair is decided.
-  A block of 32 is passed over when a bound, worked out with SIMD for all four orders, shows that none
-  of its pairs could be feasible, or could be the best. The answers are the same either way.
-- **Does "by driving time saved" mean the best pair first, or the best total?** Pairs are chosen
-  best first. So no two passengers are kept apart who'd save more together than each does now, but
-  another choice may save more in total: 3% more on random batches of 16, and at most twice as much.
-- **Should waiting count against a saving?** Only driving does, and only the first passenger's detour
-  limit bounds the wait. So one who sets no limit may sit in the car for two hours, to save a block.
-- **Is a pair feasible if it saves no driving?** It's counted as feasible, since its limits hold,
-  but it's never offered.
-- **Where are the cars?** The spec gives none, so a car is taken to be at a trip's first pickup
-  whenever it's wanted, and all cars have the same number of seats.
+None.
 
 ## Rules that must always hold
 1. I'm picked up within my window, on an itinerary that a car can really drive.
@@ -21,18 +10,27 @@
 4. Our shares add up to the trip's fare, to the cent, and neither of us pays more than alone.
 5. The feasible pairs are exactly those that a plain check of each pair finds.
 6. My request is in the plan exactly once.
-7. If two of us weren't paired, the reason that we're given is true.
-8. If two of us could save driving together, we're paired, or one of us has a trip that saves at least
-   as much.
+7. If the plan doesn't pair two of us, the reason that we're given is true.
+8. If two of us could save driving together, the plan pairs us, or gives one of us a trip that saves at
+   least as much.
+9. Every car can really drive its day, within its shift and its seats.
+10. A dispatched ride keeps my pickup window and detour limit, shares add up to the cent, and I never
+    pay more than alone.
+11. I'm in exactly one car, or unserved for a true reason, and unserved only if my solo trip fits
+    nowhere in the finished days.
 
 ## Other rules
+### Planning
+- Ruling out a pair by a bound counts as evaluating it.
+- A plan takes a car with the service's seats to be at each trip's first pickup.
+- A pair that saves no driving is feasible if its limits hold, but it's never offered.
 - Of pairs that save the same, the one with the earlier request in the batch goes first, and then the
   one with the earlier second request.
 - Of orders that are equally short, the first of ABAB, ABBA, BAAB and BABA is used. In a plan, A is
   the earlier request in the batch.
 - A shared trip's second pickup is as early as it can be. Its first is put off so that nobody has to
   wait in the car, as far as the first passenger's window allows.
-- A solo trip starts when its window opens.
+- A solo trip is planned to start when its window opens.
 - Getting in and out takes no time. Waiting isn't driving, so it's neither charged for nor taken off
   a saving.
 - Shares are rounded to the nearest cent, and A pays a cent that's evenly split.
@@ -43,3 +41,24 @@
 - An outranked pair's rival is whichever of its two requests' trips saves more, or A's if they tie.
 - Asking about a request that isn't in the batch, or about one paired with itself, is the caller's
   bug, and panics.
+
+### Dispatching
+- A car has a starting place, its own seats, and a shift that includes both of its ends. Their ranges
+  are those of a request. Making a car or a service from bad numbers fails, and names the bad part.
+- The first round places the plan's trips, and a solo trip for each party that it calls too large. They
+  go one at a time, by planned first pickup and then by lowest request position.
+- A shared trip that fits no car is split. The second round places those passengers in the same way,
+  each alone and at the solo fare. Nobody is paired again.
+- A trip may go before, between or after a car's others, and never moves one. The car needs seats for
+  everyone on it, and drives there empty, from its last drop-off or from its starting place once its
+  shift has begun. If it would be late, every stop is put off by the least that will do, and each pickup
+  has to stay in its window. The trip has to end within the shift, and in time to reach the next.
+- Of all the fits, a trip takes the shortest empty drive to its first pickup, then the earliest start,
+  then the earliest car in the fleet, then the earliest place in that car's day.
+- Empty driving is never charged for. What's given before a trip is the drive in the finished day, so a
+  trip that's placed ahead of it later changes that. A car doesn't drive back when its shift ends.
+- A request whose solo trip fits no car is unserved. Its reason is the first that's true: no car has
+  enough seats; it's out of reach of every car that has, even with nothing else to do; or every car
+  that could drive it is busy.
+- Split pairs are listed by their earlier request, and unserved requests in the batch's order.
+- The plan that's kept isn't changed, so it still calls a split pair paired, and has the planned times.
