@@ -23,6 +23,9 @@ pub type Point = request.Point
 pub type Request = request.Request
 pub type InvalidRequest = request.InvalidRequest
 pub type Service = request.Service
+pub type InvalidService = request.InvalidService
+pub type Car = request.Car
+pub type InvalidCar = request.InvalidCar
 
 pub type Trip = trip.Trip
 pub type SoloTrip = trip.SoloTrip

@@ -1,4 +1,4 @@
-// What a dispatcher passes in: ride requests, and the service that they're made to.
+// What a dispatcher passes in: ride requests, the service that they're made to, and its cars.
 //
 // The ranges are there so that every time that the pair search works out fits a 32-bit lane.
 
@@ -32,13 +32,24 @@ pub data Request {
   max_detour: Detour,
 } where earliest <= latest
 
-// The cars and the tariff. A trip costs the base fare, and a price for each block that's driven.
+// The seats that a plan counts on, the pace and the tariff. A trip costs the base fare, and a price
+// for each block that's driven.
 pub data Service {
   seats: Seats,
   seconds_per_block: Pace,
   base_cents: Price,
   cents_per_block: Price,
 }
+
+pub data Car {
+  // Where it is when its shift begins.
+  place: Point,
+  seats: Seats,
+
+  // The shift includes both of its ends.
+  shift_start: Time,
+  shift_end: Time,
+} where shift_start <= shift_end
 
 // The part of a request that's out of range.
 pub type InvalidRequest = pickup | dropoff | seats | window | max_detour
@@ -89,6 +100,83 @@ pub fn Request.new(
     earliest,
     latest,
     max_detour: Detour.of(max_detour) else fail :max_detour,
+  }
+}
+
+// The part of a service that's out of range.
+pub type InvalidService = seats | pace | base_cents | cents_per_block
+
+InvalidService is Shown {
+  fn text(self) -> Text {
+    match self {
+      :seats => "the number of seats is out of range"
+      :pace => "the pace is out of range"
+      :base_cents => "the base fare is out of range"
+      :cents_per_block => "the price of a block is out of range"
+    }
+  }
+}
+
+// Makes a service from numbers that nothing has checked yet.
+pub fn Service.new(
+  seats: Int,
+  seconds_per_block: Int,
+  base_cents: Int,
+  cents_per_block: Int,
+) -> Service fails InvalidService {
+  claim succeeds
+    == (1 <= seats <= 1_000_000_000
+      and 1 <= seconds_per_block <= 600
+      and 0 <= base_cents <= 1_000_000_000
+      and 0 <= cents_per_block <= 1_000_000_000)
+
+  claim if succeeds {
+    result == Service { seats, seconds_per_block, base_cents, cents_per_block }
+  }
+
+  Service {
+    seats: Seats.of(seats) else fail :seats,
+    seconds_per_block: Pace.of(seconds_per_block) else fail :pace,
+    base_cents: Price.of(base_cents) else fail :base_cents,
+    cents_per_block: Price.of(cents_per_block) else fail :cents_per_block,
+  }
+}
+
+// The part of a car that's out of range.
+pub type InvalidCar = place | seats | shift
+
+InvalidCar is Shown {
+  fn text(self) -> Text {
+    match self {
+      :place => "the starting place is off the grid"
+      :seats => "the number of seats is out of range"
+      :shift => "the shift is out of range, or ends before it starts"
+    }
+  }
+}
+
+// Makes a car from numbers that nothing has checked yet.
+pub fn Car.new(place: (Int, Int), shift: (Int, Int), seats: Int) -> Car fails InvalidCar {
+  claim succeeds
+    == (promises.is_on_grid(place)
+      and 0 <= shift.0 <= shift.1 <= 4_000_000_000
+      and 1 <= seats <= 1_000_000_000)
+
+  claim if succeeds {
+    place == (result.place.x, result.place.y)
+      and shift == (result.shift_start, result.shift_end)
+      and seats == result.seats
+  }
+
+  shift_start = Time.of(shift.0) else fail :shift
+  shift_end = Time.of(shift.1) else fail :shift
+  if shift_end < shift_start { fail :shift }
+
+  Car {
+    place: point_of(place) else fail :place,
+    seats: Seats.of(seats) else fail :seats,
+    shift_start,
+    shift_end,
   }
 }
 

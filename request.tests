@@ -28,3 +28,32 @@ test "a number that's out of range is refused by name" {
 test "packing a request loses nothing" (asked: Request) {
   expect Packed.new(asked).unpacked() == asked
 }
+
+test "a service and a car keep their numbers, up to the ends of their ranges" {
+  expect Service.new(1, 600, 0, 1_000_000_000)
+    == Service { seats: 1, seconds_per_block: 600, base_cents: 0, cents_per_block: 1_000_000_000 }
+  expect Car.new((-30_000, 30_000), shift: (7, 4_000_000_000), seats: 3) == Car {
+    place: Point { x: -30_000, y: 30_000 },
+    seats: 3,
+    shift_start: 7,
+    shift_end: 4_000_000_000,
+  }
+
+  expect Car.new((0, 0), shift: (5, 5), seats: 1).shift_end == 5
+}
+
+test "a service's bad number is refused by name" {
+  expect Service.new(each(0, 1_000_000_001), 10, 100, 10) fails :seats
+  expect Service.new(4, each(0, 601), 100, 10) fails :pace
+  price = each(-1, 1_000_000_001)
+  expect Service.new(4, 10, price, 10) fails :base_cents
+  expect Service.new(4, 10, 100, price) fails :cents_per_block
+  expect "{InvalidService.pace}" == "the pace is out of range"
+}
+
+test "a car's bad number is refused by name" {
+  expect Car.new((0, 0), each((10, 9), (-1, 0), (0, 4_000_000_001)), 4) fails :shift
+  expect Car.new(each((30_001, 0), (0, -30_001)), (0, 10_000), 4) fails :place
+  expect Car.new((0, 0), (0, 10_000), each(0, 1_000_000_001)) fails :seats
+  expect "{InvalidCar.shift}" == "the shift is out of range, or ends before it starts"
+}
