@@ -34,6 +34,39 @@ pub const blank = Trip {
 
 pub data SoloTrip { stops: [Stop; 2], fare_cents: Cents }
 
+pub type AnyTrip = shared(Trip) | solo(SoloTrip)
+
+pub fn AnyTrip.first_stop(self) -> Stop {
+  match self {
+    :shared(trip) => trip.stops[0]
+    :solo(trip) => trip.stops[0]
+  }
+}
+
+pub fn AnyTrip.last_stop(self) -> Stop {
+  match self {
+    :shared(trip) => trip.stops[3]
+    :solo(trip) => trip.stops[1]
+  }
+}
+
+// Returns the same trip, with every stop this many seconds later.
+internal fn put_off(trip: AnyTrip, seconds: Int) -> AnyTrip {
+  match trip {
+    :shared(both) => {
+      [one, two, three, four] = both.stops
+      stops = [one.later(seconds), two.later(seconds), three.later(seconds), four.later(seconds)]
+      :shared(Trip { ..both, stops })
+    }
+    :solo(alone) => {
+      [on, off] = alone.stops
+      :solo(SoloTrip { ..alone, stops: [on.later(seconds), off.later(seconds)] })
+    }
+  }
+}
+
+fn Stop.later(self, seconds: Int) -> Stop { Stop { ..self, time: @time + seconds } }
+
 // Returns the trip that two of a batch's requests would be offered together.
 pub fn shared(service: Service, requests: [Request], a: Size, b: Size) -> Trip fails Refusal {
   require a < requests.size, b < requests.size, a != b
@@ -79,8 +112,14 @@ pub fn solo(service: Service, requests: [Request], index: Size) -> SoloTrip? {
   claim if result is some(trip) { promises.is_direct_ride(service, requests, trip) }
   claim if result is some(trip) { trip.stops[0].request == index }
 
+  if requests[index].seats > service.seats { none } else { direct(service, requests, index) }
+}
+
+// Returns a direct ride from the start of the window, however large the party.
+pub fn direct(service: Service, requests: [Request], index: Size) -> SoloTrip {
+  require index < requests.size
+
   alone = requests[index]
-  if alone.seats > service.seats { return none }
   ride = Ride { pickup_at: alone.earliest, dropoff_at: alone.earliest + service.direct_time(alone) }
   SoloTrip { stops: stops_of(index, alone, ride), fare_cents: fare.solo(service, alone) }
 }

@@ -37,3 +37,10 @@ test "a solo trip starts with its window, if the party fits" {
     == SoloTrip { stops: [stop(0, :pickup, 1, 70), stop(0, :dropoff, 4, 100)], fare_cents: 350 }
   expect solo(town, requests, 1) is none
 }
+
+test "putting a trip off moves every stop, and changes nothing else" {
+  (now, later) = (along(0, 10), Request { ..along(0, 10), earliest: 7 })
+  expect put_off(:shared(shared(town, [now, now], 0, 1)), 7)
+    == :shared(shared(town, [later, later], 0, 1))
+  expect put_off(:solo(direct(town, [now], 0)), 7) == :solo(direct(town, [later], 0))
+}

@@ -1,0 +1,58 @@
+// Decides whether a trip fits in a gap in a car's day, and which of two fits is better.
+
+import ./request { Point, Request, Service }
+import ./trip { AnyTrip }
+
+// What a trip asks of a car.
+pub data Job {
+  pickup: Point,
+  dropoff: Point,
+  seats: Int,
+
+  // It may start at any time from `earliest` to `latest`, and then takes `seconds`.
+  earliest: Int,
+  latest: Int,
+  seconds: Int,
+}
+
+pub fn Job.new(requests: [Request], trip: AnyTrip) -> Job {
+  (first, last) = (trip.first_stop(), trip.last_stop())
+  rider = requests[first.request]
+  var seats: Int = rider.seats, latest: Int = rider.latest
+  if trip is :shared(both) {
+    second = both.stops[1]
+    seats += requests[second.request].seats
+    latest = min(latest, requests[second.request].latest - (second.time - first.time))
+  }
+
+  Job {
+    pickup: first.place,
+    dropoff: last.place,
+    seats,
+    earliest: first.time,
+    latest,
+    seconds: last.time - first.time,
+  }
+}
+
+// A stretch of a car's day with no passengers. The car may leave `from` when the gap opens, and has
+// to be at `to` when it closes. A day's last gap has no `to`, and closes as the shift ends.
+pub data Gap { car: Size, seats: Int, from: Point, opens: Int, to: Point?, closes: Int }
+
+// The fields are in the order that they count in, so the lesser of two fits is the better.
+pub data Fit { empty_seconds: Int, start: Int, car: Size }
+
+pub fn Fit.beats(self, other: Fit) -> Bool {
+  (@empty_seconds, @start, @car) < (other.empty_seconds, other.start, other.car)
+}
+
+// Returns how a job would go in a gap, starting as soon as it can, or none if it doesn't fit.
+pub inline fn Gap.fit(self, service: Service, job: Job) -> Fit? {
+  empty_seconds = service.travel_time(@from, job.pickup)
+  start = max(job.earliest, @opens + empty_seconds)
+  if job.seats > @seats or start > job.latest { return none }
+
+  onward = if @to is some(next) { service.travel_time(job.dropoff, next) } else { 0 }
+  if start + job.seconds + onward > @closes { return none }
+  Fit { empty_seconds, start, car: @car }
+}
