@@ -1,8 +1,8 @@
-// Pairs ride requests into shared trips that keep both passengers' limits.
+// Pairs ride requests into shared trips that keep both passengers' limits, and gives trips to cars.
 
 pub module
 
-part proofs/pairing
+part dispatching, proofs/pairing
 
 import ./choose
 import ./fare
@@ -10,7 +10,9 @@ import ./pair
 import ./feasible
 import ./promises
 import ./request
+import ./rounds
 import ./route
+import ./schedule
 import ./trip
 
 pub type Coordinate = request.Coordinate
@@ -29,6 +31,8 @@ pub type InvalidCar = request.InvalidCar
 
 pub type Trip = trip.Trip
 pub type SoloTrip = trip.SoloTrip
+pub type AnyTrip = trip.AnyTrip
+pub type Booking = schedule.Booking
 pub type Stop = trip.Stop
 pub type Action = trip.Action
 pub type Share = trip.Share

@@ -1,0 +1,60 @@
+// Gives a plan's trips to cars, in two rounds.
+
+import ./feasible { Pair }
+import ./request { Car, Request, Service }
+import ./schedule { Booking, Schedule }
+import ./trip { AnyTrip }
+
+pub data Placed { days: List<List<Booking>>, split: List<Pair>, unserved: List<Size> }
+
+// Places the trips, and then the passengers of each shared one that fitted no car, alone.
+pub fn place_all(
+  service: Service,
+  requests: [Request],
+  fleet: [Car],
+  take trips: List<AnyTrip>,
+) -> Placed {
+  var filling = Schedule.new(service, fleet)
+  var split = List<Pair>(), unserved = List<Size>(), apart = List<AnyTrip>()
+  for refused in place_round(edit filling, requests, trips) {
+    match refused {
+      :solo(alone) => unserved.push(alone.stops[0].request)
+      :shared(both) => {
+        (a, b) = (both.a.request, both.b.request)
+        split.push(Pair { a, b, seconds_saved: both.seconds_saved })
+        apart.push(:solo(trip.direct(service, requests, a)))
+        apart.push(:solo(trip.direct(service, requests, b)))
+      }
+    }
+  }
+
+  for refused in place_round(edit filling, requests, apart) {
+    unserved.push(refused.first_stop().request)
+  }
+
+  split.sort_by(pair => pair.a)
+  unserved.sort()
+  Placed { days: filling.days, split, unserved }
+}
+
+// Places trips one at a time, and returns those that fit nowhere.
+fn place_round(
+  edit filling: Schedule,
+  requests: [Request],
+  take trips: List<AnyTrip>,
+) -> List<AnyTrip> {
+  trips.sort_by(planned => (planned.first_stop().time, lowest_request(planned)))
+  var refused = List<AnyTrip>()
+  for planned in trips {
+    if not filling.place(requests, planned) { refused.push(planned) }
+  }
+
+  refused
+}
+
+fn lowest_request(planned: AnyTrip) -> Size {
+  match planned {
+    :shared(both) => min(both.a.request, both.b.request)
+    :solo(alone) => alone.stops[0].request
+  }
+}

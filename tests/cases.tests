@@ -1,0 +1,108 @@
+// Small dispatches that were worked out by hand, as a user of the package sees them.
+
+import pairing { Booking, Car, Dispatch, Pair, Request, Service, Stop }
+
+const service = Service { seats: 4, seconds_per_block: 10, base_cents: 100, cents_per_block: 10 }
+
+fn ask(from: (Int, Int), to: (Int, Int), window: (Int, Int) = (0, 100), seats: Int = 1) -> Request {
+  Request.new(from, to, window, max_detour: 300, seats: seats) catch e { panic("{e}") }
+}
+
+fn car(place: (Int, Int), shift: (Int, Int) = (0, 10_000), seats: Int = 4) -> Car {
+  Car.new(place, shift, seats) catch e { panic("{e}") }
+}
+
+const a = ask((0, 0), (10, 0))
+const b = ask((2, 0), (12, 0))
+
+fn dispatch(requests: [Request], fleet: [Car]) -> Dispatch {
+  pairing.dispatch(service, requests, fleet)
+}
+
+// Spells out each car's day. Requests are lettered from A, with a + for a pickup.
+fn days(done: Dispatch) -> List<Text> { done.days.map(day => day.map(spell).join("; ")) }
+
+fn spell(booking: Booking) -> Text {
+  "{booking.empty_seconds} s empty, " + match booking.trip {
+    :shared(both) => "{spell_stops(both.stops)}, {both.a.cents}c and {both.b.cents}c"
+    :solo(alone) => "{spell_stops(alone.stops)}, {alone.fare_cents}c"
+  }
+}
+
+fn spell_stops(stops: [Stop]) -> Text {
+  stops
+    .map(stop => {
+      sign = if stop.action is :pickup { "+" } else { "-" }
+      "{sign}{Char(u8('A' + stop.request))}@{stop.time}"
+    })
+    .join(" ")
+}
+
+test "a shared trip is put off until its car can get there" {
+  done = dispatch([a, b], [car((0, 8))])
+  expect days(done) == ["80 s empty, +A@80 +B@100 -A@180 -B@200, 110c and 110c"]
+  expect done.split.is_empty() and done.unserved.is_empty()
+  expect spell_stops(done.plan.shared[0].stops) == "+A@0 +B@20 -A@100 -B@120"
+}
+
+test "a shared trip that fits no car is split, and the kept plan still has it" {
+  done = dispatch([a, b], [car((0, 9))])
+  expect days(done) == ["90 s empty, +A@90 -A@190, 200c"]
+  expect done.split == [Pair { a: 0, b: 1, seconds_saved: 80 }] and done.unserved == [1]
+  expect done.plan.explain(0, 1) is :paired
+}
+
+test "a split passenger goes before a first-round trip, if the car can still reach that" {
+  done = dispatch([a, b, ask((10, 5), (10, 9), (240, 240))], [car((0, 9))])
+  expect days(done) == ["90 s empty, +A@90 -A@190, 200c; 50 s empty, +C@240 -C@280, 140c"]
+  expect done.unserved == [1]
+}
+
+test "a split passenger doesn't move a first-round trip" {
+  done = dispatch([a, b, ask((10, 5), (10, 9), (239, 239))], [car((0, 9))])
+  expect days(done) == ["140 s empty, +C@239 -C@279, 140c"]
+  expect done.unserved == [0, 1]
+}
+
+test "the shortest empty drive wins, even from a drop-off" {
+  done = dispatch([a, ask((11, 0), (11, 5), (110, 200))], [car((0, 3)), car((0, 2)), car((11, 2))])
+  expect days(done) == ["", "20 s empty, +A@20 -A@120, 200c; 10 s empty, +B@130 -B@180, 150c", ""]
+}
+
+test "of cars that are as near, the earliest start wins, and then the earliest car" {
+  done = dispatch([a], [car((0, 2), shift: (30, 10_000)), car((2, 0)), car((0, -2))])
+  expect days(done) == ["", "20 s empty, +A@20 -A@120, 200c", ""]
+}
+
+test "a van takes a party that's too large for the plan" {
+  parties = [Request { ..a, seats: 6 }, Request { ..a, seats: 7 }]
+  done = dispatch(parties, [car((0, 0)), car((0, 3), seats: 6)])
+  expect days(done) == ["", "30 s empty, +A@30 -A@130, 200c"]
+  expect done.unserved == [1] and done.plan.too_large == [0, 1]
+}
+
+test "a pair is split if no car seats both" {
+  parties = [Request { ..a, seats: 2 }, Request { ..b, seats: 2 }]
+  done = dispatch(parties, [car((0, 0), seats: 3), car((2, 0), seats: 3)])
+  expect days(done) == ["0 s empty, +A@0 -A@100, 200c", "0 s empty, +B@0 -B@100, 200c"]
+  expect done.split.size == 1 and done.unserved.is_empty()
+}
+
+test "a trip may end just as the shift does" {
+  expect days(dispatch([a], [car((0, 0), shift: (0, 100))])) == ["0 s empty, +A@0 -A@100, 200c"]
+  expect dispatch([a], [car((0, 0), shift: (0, 99))]).unserved == [0]
+}
+
+test "with no cars, a pair is split and both are unserved" {
+  done = dispatch([a, b], [])
+  expect done.days.is_empty() and done.split.size == 1 and done.unserved == [0, 1]
+}
+
+test "with no requests, every car has an empty day" {
+  expect days(dispatch([], [car((0, 0)), car((1, 1))])) == ["", ""]
+}
+
+test "trips that start together go by their lowest request, even if it's picked up second" {
+  done = dispatch([b, ask((0, 0), (-10, 0)), a], [car((0, 0))])
+  expect days(done) == ["0 s empty, +C@0 +A@20 -C@100 -A@120, 110c and 110c"]
+}
