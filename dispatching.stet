@@ -17,13 +17,40 @@ pub type Dispatch {
 
   // What dispatching started from. It has the planned times, and still pairs those who were split.
   pub readonly plan: Plan,
+
+  // These are kept to give each request's outcome.
+  fleet: List<Car>,
+  spot_of: List<Spot?>,
+}
+
+// Where a trip is in `days`.
+data Spot { car: Size, at: Size }
+
+// What became of a request.
+pub type Outcome = served(Assignment) | unserved(Reason)
+
+pub data Assignment { car: Size, booking: Booking }
+
+// Why a request is unserved. It's given the first of these that's true.
+pub type Reason = too_few_seats | out_of_reach | busy
+
+Reason is Shown {
+  fn text(self) -> Text {
+    match self {
+      :too_few_seats => "no car has enough seats"
+      :out_of_reach => "it's out of reach: no car could drive it, even with nothing else to do"
+      :busy => "every car that could drive it is busy"
+    }
+  }
 }
 
 // Plans a batch, and gives each trip to the car with the shortest empty drive to it.
 pub fn dispatch(service: Service, requests: [Request], fleet: [Car]) -> Dispatch {
   made = plan(service, requests)
   placed = rounds.place_all(service, requests, fleet, first_round(service, requests, made))
-  Dispatch { days: placed.days, split: placed.split, unserved: placed.unserved, plan: made }
+  Placed { days, split, unserved } = take placed
+  spot_of = spots_of(days, requests.size)
+  Dispatch { days, split, unserved, plan: made, fleet: copy fleet, spot_of }
 }
 
 // Returns a plan's trips, and one for each party that's too large for it, since a van may seat
@@ -32,4 +59,40 @@ fn first_round(service: Service, requests: [Request], made: Plan) -> List<AnyTri
   made.shared.map(both => AnyTrip.shared(both))
     + made.solo.map(alone => AnyTrip.solo(alone))
     + made.too_large.map(index => AnyTrip.solo(trip.direct(service, requests, index)))
+}
+
+// Returns where each request's trip is, if it has one.
+fn spots_of(days: [List<Booking>], requests: Size) -> List<Spot?> {
+  var spot_of = List<Spot?>.filled(requests, none)
+  for car, day in days {
+    for at, booking in day {
+      (a, b) = booking.trip.riders()
+      spot_of[a] = Spot { car, at }
+      spot_of[b] = Spot { car, at }
+    }
+  }
+
+  spot_of
+}
+
+// Returns the car and the trip that a request of the batch is on, or else why it's unserved.
+pub fn Dispatch.outcome_for(self, index: Size) -> Outcome {
+  require index < @spot_of.size
+
+  if @spot_of[index] is some(Spot { car, at }) {
+    return :served(Assignment { car, booking: @days[car][at] })
+  }
+
+  :unserved(why_unserved(@plan.service, @fleet, @plan.requests[index].unpacked()))
+}
+
+fn why_unserved(service: Service, fleet: [Car], asked: Request) -> Reason {
+  if not fleet.any(car => car.seats >= asked.seats) { return :too_few_seats }
+
+  job = fit.Job.alone(service, asked)
+  for number, car in fleet {
+    if fit.Gap.whole_shift(car, number).fit(service, job) is not none { return :busy }
+  }
+
+  :out_of_reach
 }

@@ -1,6 +1,6 @@
 // Decides whether a trip fits in a gap in a car's day, and which of two fits is better.
 
-import ./request { Point, Request, Service }
+import ./request { Car, Point, Request, Service }
 import ./trip { AnyTrip }
 
 // What a trip asks of a car.
@@ -35,9 +35,33 @@ pub fn Job.new(requests: [Request], trip: AnyTrip) -> Job {
   }
 }
 
+// The job of driving one request by itself.
+pub fn Job.alone(service: Service, asked: Request) -> Job {
+  Job {
+    pickup: asked.pickup,
+    dropoff: asked.dropoff,
+    seats: asked.seats,
+    earliest: asked.earliest,
+    latest: asked.latest,
+    seconds: service.direct_time(asked),
+  }
+}
+
 // A stretch of a car's day with no passengers. The car may leave `from` when the gap opens, and has
 // to be at `to` when it closes. A day's last gap has no `to`, and closes as the shift ends.
 pub data Gap { car: Size, seats: Int, from: Point, opens: Int, to: Point?, closes: Int }
+
+// The only gap in the day of a car that has no trips.
+pub fn Gap.whole_shift(car: Car, number: Size) -> Gap {
+  Gap {
+    car: number,
+    seats: car.seats,
+    from: car.place,
+    opens: car.shift_start,
+    to: none,
+    closes: car.shift_end,
+  }
+}
 
 // The fields are in the order that they count in, so the lesser of two fits is the better.
 pub data Fit { empty_seconds: Int, start: Int, car: Size }

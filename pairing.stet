@@ -8,9 +8,10 @@ import ./choose
 import ./fare
 import ./pair
 import ./feasible
+import ./fit
 import ./promises
 import ./request
-import ./rounds
+import ./rounds { Placed }
 import ./route
 import ./schedule
 import ./trip

@@ -53,8 +53,6 @@ fn place_round(
 }
 
 fn lowest_request(planned: AnyTrip) -> Size {
-  match planned {
-    :shared(both) => min(both.a.request, both.b.request)
-    :solo(alone) => alone.stops[0].request
-  }
+  (a, b) = planned.riders()
+  min(a, b)
 }

@@ -46,15 +46,7 @@ pub fn Schedule.place(edit self, requests: [Request], planned: AnyTrip) -> Bool 
 fn gap_at(car: Car, number: Size, day: [Booking], at: Size) -> Gap {
   require at <= day.size
 
-  var gap = Gap {
-    car: number,
-    seats: car.seats,
-    from: car.place,
-    opens: car.shift_start,
-    to: none,
-    closes: car.shift_end,
-  }
-
+  var gap = Gap.whole_shift(car, number)
   if at > 0 {
     before = day[at - 1].trip.last_stop()
     (gap.from, gap.opens) = (before.place, before.time)

@@ -50,6 +50,14 @@ pub fn AnyTrip.last_stop(self) -> Stop {
   }
 }
 
+// Returns the two requests that share a trip, or a solo trip's one request twice.
+internal fn AnyTrip.riders(self) -> (Size, Size) {
+  match self {
+    :shared(trip) => (trip.a.request, trip.b.request)
+    :solo(trip) => (trip.stops[0].request, trip.stops[0].request)
+  }
+}
+
 // Returns the same trip, with every stop this many seconds later.
 internal fn put_off(trip: AnyTrip, seconds: Int) -> AnyTrip {
   match trip {

@@ -1,6 +1,6 @@
 // Small dispatches that were worked out by hand, as a user of the package sees them.
 
-import pairing { Booking, Car, Dispatch, Pair, Request, Service, Stop }
+import pairing { Booking, Car, Dispatch, Pair, Reason, Request, Service, Stop }
 
 const service = Service { seats: 4, seconds_per_block: 10, base_cents: 100, cents_per_block: 10 }
 
@@ -43,6 +43,7 @@ test "a shared trip is put off until its car can get there" {
   expect days(done) == ["80 s empty, +A@80 +B@100 -A@180 -B@200, 110c and 110c"]
   expect done.split.is_empty() and done.unserved.is_empty()
   expect spell_stops(done.plan.shared[0].stops) == "+A@0 +B@20 -A@100 -B@120"
+  expect done.outcome_for(each(0, 1)) is :served(seat) and seat.booking == done.days[0][0]
 }
 
 test "a shared trip that fits no car is split, and the kept plan still has it" {
@@ -50,18 +51,23 @@ test "a shared trip that fits no car is split, and the kept plan still has it" {
   expect days(done) == ["90 s empty, +A@90 -A@190, 200c"]
   expect done.split == [Pair { a: 0, b: 1, seconds_saved: 80 }] and done.unserved == [1]
   expect done.plan.explain(0, 1) is :paired
+  expect done.outcome_for(1) is :unserved(:out_of_reach)
 }
 
 test "a split passenger goes before a first-round trip, if the car can still reach that" {
   done = dispatch([a, b, ask((10, 5), (10, 9), (240, 240))], [car((0, 9))])
   expect days(done) == ["90 s empty, +A@90 -A@190, 200c; 50 s empty, +C@240 -C@280, 140c"]
   expect done.unserved == [1]
+  expect done.outcome_for(1) is :unserved(:out_of_reach)
+  expect done.outcome_for(2) is :served(seat) and seat.car == 0 and seat.booking == done.days[0][1]
 }
 
 test "a split passenger doesn't move a first-round trip" {
   done = dispatch([a, b, ask((10, 5), (10, 9), (239, 239))], [car((0, 9))])
   expect days(done) == ["140 s empty, +C@239 -C@279, 140c"]
   expect done.unserved == [0, 1]
+  expect done.outcome_for(0) is :unserved(:busy)
+  expect done.outcome_for(1) is :unserved(:out_of_reach)
 }
 
 test "the shortest empty drive wins, even from a drop-off" {
@@ -79,6 +85,8 @@ test "a van takes a party that's too large for the plan" {
   done = dispatch(parties, [car((0, 0)), car((0, 3), seats: 6)])
   expect days(done) == ["", "30 s empty, +A@30 -A@130, 200c"]
   expect done.unserved == [1] and done.plan.too_large == [0, 1]
+  expect done.outcome_for(0) is :served(seat) and seat.car == 1
+  expect done.outcome_for(1) is :unserved(:too_few_seats)
 }
 
 test "a pair is split if no car seats both" {
@@ -90,12 +98,13 @@ test "a pair is split if no car seats both" {
 
 test "a trip may end just as the shift does" {
   expect days(dispatch([a], [car((0, 0), shift: (0, 100))])) == ["0 s empty, +A@0 -A@100, 200c"]
-  expect dispatch([a], [car((0, 0), shift: (0, 99))]).unserved == [0]
+  expect dispatch([a], [car((0, 0), shift: (0, 99))]).outcome_for(0) is :unserved(:out_of_reach)
 }
 
 test "with no cars, a pair is split and both are unserved" {
   done = dispatch([a, b], [])
   expect done.days.is_empty() and done.split.size == 1 and done.unserved == [0, 1]
+  expect done.outcome_for(each(0, 1)) is :unserved(:too_few_seats)
 }
 
 test "with no requests, every car has an empty day" {
@@ -105,4 +114,17 @@ test "with no requests, every car has an empty day" {
 test "trips that start together go by their lowest request, even if it's picked up second" {
   done = dispatch([b, ask((0, 0), (-10, 0)), a], [car((0, 0))])
   expect days(done) == ["0 s empty, +C@0 +A@20 -C@100 -A@120, 110c and 110c"]
+}
+
+test "a request is out of reach if the only car that's near enough is too small" {
+  done = dispatch([Request { ..a, seats: 5 }], [car((0, 0)), car((0, 11), seats: 5)])
+  expect done.outcome_for(0) is :unserved(:out_of_reach)
+}
+
+test "each reason has its words" {
+  expect Reason.all.map(reason => "{reason}") == [
+    "no car has enough seats",
+    "it's out of reach: no car could drive it, even with nothing else to do",
+    "every car that could drive it is busy",
+  ]
 }
