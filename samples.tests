@@ -1,7 +1,7 @@
-// Made-up batches of requests for the tests.
+// Made-up batches of requests, and fleets, for the tests.
 
 import random
-import ./request { Point, Request, Service }
+import ./request { Car, Point, Request, Service }
 
 pub const town = Service { seats: 4, seconds_per_block: 10, base_cents: 200, cents_per_block: 50 }
 
@@ -49,6 +49,35 @@ pub fn towns(count: Size, size: Size, seed: u32) -> (Service, List<Request>) {
 
 pub fn one_town(requests: [Request], count: Size, which: Size) -> List<Request> {
   List.filled_by(requests.size / count, at => requests[at * count + which])
+}
+
+// Half of the cars have shifts that end as late as they can.
+pub fn fleet(world: World, size: Size, seed: u32) -> List<Car> {
+  var rng = random.new(~seed)
+  List.filled_by(size, _ => {
+    shift_start = draw(edit rng, world, 0, 8, 2000, 4_000_000_000)
+    length = if rng.chance(0.5) {
+      4_000_000_000
+    } else {
+      draw(edit rng, world, 0, 30, 5000, 4_000_000_000)
+    }
+
+    Car {
+      place: any_point(edit rng, world),
+      seats: draw(edit rng, world, 1, 5, 6, 1_000_000_000),
+      shift_start,
+      shift_end: min(shift_start + length, 4_000_000_000),
+    }
+  })
+}
+
+// The same requests over a longer time, and with longer windows, so that a car can take several.
+pub fn stretched(requests: [Request], opens: Int, lasts: Int) -> List<Request> {
+  requests.map(asked => {
+    earliest = min(asked.earliest * opens, 4_000_000_000)
+    latest = min(earliest + (asked.latest - asked.earliest) * lasts, 4_000_000_000)
+    Request { ..asked, earliest, latest }
+  })
 }
 
 fn any_request(edit rng: random.Rng, world: World) -> Request {
