@@ -14,7 +14,7 @@ pub fn place_all(
   fleet: [Car],
   take trips: List<AnyTrip>,
 ) -> Placed {
-  var filling = Schedule.new(service, fleet)
+  var filling = Schedule.new(service, fleet, marks_of(requests))
   var split = List<Pair>(), unserved = List<Size>(), apart = List<AnyTrip>()
   for refused in place_round(edit filling, requests, trips) {
     match refused {
@@ -55,4 +55,10 @@ fn place_round(
 fn lowest_request(planned: AnyTrip) -> Size {
   (a, b) = planned.riders()
   min(a, b)
+}
+
+// Returns up to 128 times, with about as many windows opening between each and the next.
+fn marks_of(requests: [Request]) -> List<Int> {
+  count = min(requests.size / 16, 128)
+  List<Int>.filled_by(count, at => requests[at * requests.size / count].earliest)
 }

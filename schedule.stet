@@ -1,6 +1,7 @@
 // The cars' days while they're being filled, a trip at a time.
 
 import ./fit { Fit, Gap, Job }
+import ./gaps { Gaps }
 import ./request { Car, Request, Service }
 import ./trip { AnyTrip }
 
@@ -13,33 +14,44 @@ pub type Schedule {
 
   // Each car's trips, in driving order.
   pub readonly days: List<List<Booking>>,
+  gaps: Gaps,
 }
 
-pub fn Schedule.new(service: Service, fleet: [Car]) -> Schedule {
-  Schedule { service, fleet: copy fleet, days: List.filled(fleet.size, List<Booking>()) }
+// Makes an empty day for each car. It's quickest if the trips are spread evenly among the `marks`.
+pub fn Schedule.new(service: Service, fleet: [Car], take marks: List<Int>) -> Schedule {
+  var free = Gaps.new(marks)
+  for number, car in fleet { free.add(Gap.whole_shift(car, number)) }
+  Schedule {
+    service,
+    fleet: copy fleet,
+    days: List.filled(fleet.size, List<Booking>()),
+    gaps: free,
+  }
 }
 
 // Puts a trip where it fits best. Returns false, and changes nothing, if it fits nowhere.
 pub fn Schedule.place(edit self, requests: [Request], planned: AnyTrip) -> Bool {
   job = Job.new(requests, planned)
-  var best: (Fit, Size)? = none
-  for number, day in @days {
-    for at in 0..=day.size {
-      found = gap_at(@fleet[number], number, day, at).fit(@service, job) else continue
-      if best is some((rival, _)) and not found.beats(rival) { continue }
-      best = (found, at)
-    }
+  best = @gaps.best_fit(@service, job) else return false
+  car = @fleet[best.car]
+  edit day = @days[best.car]
+  at = position_of(@service, car, day, job, best)
+
+  @gaps.remove(gap_at(car, best.car, day, at))
+  book(@service, edit day, at, trip.put_off(planned, best.start - job.earliest), best.empty_seconds)
+  @gaps.add(gap_at(car, best.car, day, at))
+  @gaps.add(gap_at(car, best.car, day, at + 1))
+  true
+}
+
+// Returns the earliest place in a day at which a job has this fit.
+fn position_of(service: Service, car: Car, day: [Booking], job: Job, best: Fit) -> Size {
+  begun = day.partition_point(booking => booking.trip.first_stop().time < best.start)
+  for at in begun..=day.size {
+    if gap_at(car, best.car, day, at).fit(service, job) == best { return at }
   }
 
-  (chosen, at) = best else return false
-  book(
-    @service,
-    edit @days[chosen.car],
-    at,
-    trip.put_off(planned, chosen.start - job.earliest),
-    chosen.empty_seconds,
-  )
-  true
+  panic("the fit was found in one of this day's gaps")
 }
 
 // Returns the gap before a day's trip, or after them all if `at` is their number.

@@ -26,6 +26,9 @@ data Day {
   seats: Int = 6,
   shift: Int = 2 * all_day,
   has_depot: Bool = false,
+
+  // Whether every trip goes to the same corner.
+  has_airport: Bool = false,
 }
 
 const days: List<Day> = [
@@ -35,6 +38,7 @@ const days: List<Day> = [
   Day { name: "rush", span: hour },
   Day { name: "shifts", shift: 8 * hour, side: 100 },
   Day { name: "depot", has_depot: true, side: 60, pace: 5 },
+  Day { name: "airport", has_airport: true, side: 40, pace: 5 },
   Day { name: "small-cars", seats: 1, side: 60, pace: 10 },
   Day { name: "region", side: 20_000, pace: 1, reach: 300 },
   Day { name: "patient", window: 4 * hour },
@@ -48,7 +52,12 @@ fn Day.requests(self, edit rng: random.Rng) -> List<Request> {
   var requests = List<Request>()
   for _ in 0..100_000 {
     pickup = (rng.below(@side), rng.below(@side))
-    dropoff = (@near(edit rng, pickup.0), @near(edit rng, pickup.1))
+    dropoff = if @has_airport {
+      (0, 0)
+    } else {
+      (@near(edit rng, pickup.0), @near(edit rng, pickup.1))
+    }
+
     opens = midnight + rng.below(@span)
     window = if rng.chance(@patient) {
       (midnight, midnight + all_day)

@@ -1,0 +1,54 @@
+import random
+import ./request { Point, Request }
+import ./samples { World }
+
+// A gap that's laid out like a request: from its pickup to its drop-off, for as long as its window.
+fn gap_like(asked: Request, car: Size, is_last: Bool) -> Gap {
+  Gap {
+    car,
+    seats: asked.seats,
+    from: asked.pickup,
+    opens: asked.earliest,
+    to: if is_last { none } else { asked.dropoff },
+    closes: asked.latest,
+  }
+}
+
+test "the search agrees with trying every gap, as gaps come and go" (
+  world: World,
+  size: u8,
+  periods: u8,
+  seed: u32,
+) {
+  (service, requests) = samples.batch(world, size % 150, seed)
+  shapes = samples.stretched(requests, 1, 4)
+  var rng = random.new(seed), all = List<Gap>()
+  var filed = Gaps.new(requests.first_items(periods % 4).map(asked => Int(asked.earliest)))
+  for shape in shapes {
+    gap = gap_like(shape, rng.below(20), rng.chance(0.5))
+    filed.add(gap)
+    all.push(gap)
+    if rng.chance(0.3) { filed.remove(all.remove(rng.below(all.size))) }
+
+    job = Job.alone(service, requests[rng.below(requests.size)])
+    best = all
+      .filter_map(one => one.fit(service, job))
+      .min_by(found => (found.empty_seconds, found.start, found.car))
+    expect filed.best_fit(service, job) == best
+  }
+}
+
+test "a job is found a gap that it only just fits, at the ends of the ranges" {
+  service = Service { ..samples.town, seconds_per_block: 600 }
+  (near, far) = (Point { x: -30_000, y: -30_000 }, Point { x: 30_000, y: 30_000 })
+  (opens, end) = (4_000_000_000 - 2 * 72_000_000, 4_000_000_000)
+  job = Job { pickup: far, dropoff: near, seats: 1, earliest: 0, latest: end, seconds: 72_000_000 }
+
+  var filed = Gaps.new([opens - 1, opens, opens + 1])
+  filed.add(Gap { car: 0, seats: 1, from: near, opens: opens + 1, to: none, closes: end })
+  filed.add(Gap { car: 1, seats: 1, from: near, opens: end, to: none, closes: end })
+  expect filed.best_fit(service, job) is none
+  filed.add(Gap { car: 2, seats: 1, from: near, opens, to: none, closes: end })
+  expect filed.best_fit(service, job)
+    == Fit { empty_seconds: 72_000_000, start: opens + 72_000_000, car: 2 }
+}
