@@ -1,5 +1,6 @@
 // Decides whether a trip fits in a gap in a car's day, and which of two fits is better.
 
+import ./promises
 import ./request { Car, Point, Request, Service }
 import ./trip { AnyTrip }
 
@@ -72,6 +73,9 @@ pub fn Fit.beats(self, other: Fit) -> Bool {
 
 // Returns how a job would go in a gap, starting as soon as it can, or none if it doesn't fit.
 pub inline fn Gap.fit(self, service: Service, job: Job) -> Fit? {
+  claim (result is not none) == @admits(service, job)
+  claim if result is some(found) { @gives(service, job, found) }
+
   empty_seconds = service.travel_time(@from, job.pickup)
   start = max(job.earliest, @opens + empty_seconds)
   if job.seats > @seats or start > job.latest { return none }
@@ -79,4 +83,34 @@ pub inline fn Gap.fit(self, service: Service, job: Job) -> Fit? {
   onward = if @to is some(next) { service.travel_time(job.dropoff, next) } else { 0 }
   if start + job.seconds + onward > @closes { return none }
   Fit { empty_seconds, start, car: @car }
+}
+
+internal spec fn Gap.start_of(self, service: Service, job: Job) -> Int {
+  max(job.earliest, @opens + promises.drive_time(service, @from, job.pickup))
+}
+
+internal spec fn Gap.admits(self, service: Service, job: Job) -> Bool {
+  start = @start_of(service, job)
+  onward = if @to is some(next) { promises.drive_time(service, job.dropoff, next) } else { 0 }
+  job.seats <= @seats and start <= job.latest and start + job.seconds + onward <= @closes
+}
+
+internal spec fn Gap.gives(self, service: Service, job: Job, found: Fit) -> Bool {
+  @admits(service, job)
+    and found.empty_seconds == promises.drive_time(service, @from, job.pickup)
+    and found.start == @start_of(service, job)
+    and found.car == @car
+}
+
+// Whether a job fits in a gap, and better than `best` if there's one of those.
+internal spec fn Gap.improves_on(self, service: Service, job: Job, best: Fit?) -> Bool {
+  if not @admits(service, job) { return false }
+  rival = best else return true
+  (promises.drive_time(service, @from, job.pickup), @start_of(service, job), Int(@car))
+    < (rival.empty_seconds, rival.start, Int(rival.car))
+}
+
+internal spec fn is_no_worse(best: Fit?, before: Fit?) -> Bool {
+  earlier = before else return true
+  best is some(later) and not earlier.beats(later)
 }

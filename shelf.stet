@@ -1,14 +1,19 @@
 // A list of gaps that's searched with SIMD. Vector code passes over the gaps that can't improve on
 // a job's best fit so far, and the few that are left are tried one by one.
 
+part proofs/shelf
+
 import masks
 import ./fit { Fit, Gap, Job }
+import ./promises
 import ./request { Service }
 
 const per_block = 16
 
 // Gap g is outlined in lane g % 16 of block g / 16. Any later lanes mean nothing.
-pub type Shelf { gaps: List<Gap>, blocks: List<Block> }
+pub type Shelf { pub readonly gaps: List<Gap>, blocks: List<Block> }
+  claim @gaps.size <= @blocks.size * per_block
+  claim every at, gap in @gaps { is_outlined(@blocks, at, gap) }
 
 // Sixteen gaps, apart from where they lead, with a vector for each number.
 type Block {
@@ -28,18 +33,27 @@ type Pace32 = u32 where it <= 600
 pub fn Shelf.new() -> Shelf { Shelf { gaps: [], blocks: [] } }
 
 pub fn Shelf.add(edit self, gap: Gap) {
+  claim @gaps == old @gaps + [gap]
+
   if @gaps.size == @blocks.size * per_block { @blocks.push(Block {}) }
   outline(edit @blocks, @gaps.size, gap)
   @gaps.push(gap)
 }
 
 pub fn Shelf.remove(edit self, gap: Gap) {
+  claim every other in old @gaps { other == gap or @gaps.has(other) }
+
   at = @find(gap) else panic("the gap was added")
   outline(edit @blocks, at, @gaps[@gaps.size - 1])
   _ = @gaps.swap_remove(at)
 }
 
 fn outline(edit blocks: [Block], at: Size, gap: Gap) {
+  claim is_outlined(blocks, at, gap)
+  claim every other in 0..blocks.size * per_block, there: Gap {
+    if other != at and is_outlined(old blocks, other, there) { is_outlined(blocks, other, there) }
+  }
+
   edit block = blocks[at / per_block]
   k = at % per_block
   (block.x[k], block.y[k]) = (i32(gap.from.x), i32(gap.from.y))
@@ -48,6 +62,8 @@ fn outline(edit blocks: [Block], at: Size, gap: Gap) {
 }
 
 simd fn Shelf.find(self, gap: Gap) -> Size? {
+  claim if result is some(at) { at < @gaps.size and @gaps[at] == gap }
+
   car = u32(gap.car)
   for number in 0..@gaps.size.ceil_div(per_block) {
     block = @blocks[number]
@@ -62,10 +78,34 @@ simd fn Shelf.find(self, gap: Gap) -> Size? {
 
 // Replaces `best` with a job's best fit on this shelf, if that's better.
 pub simd fn Shelf.search(self, service: Service, job: Job, edit best: Fit?) {
+  claim fit.is_no_worse(best, old best)
+  claim every gap in @gaps { not gap.improves_on(service, job, best) }
+
   var probe = Probe.new(service, job, best)
   for number in 0..@gaps.size.ceil_div(per_block) {
+    invariant probe.stands_for(service, job, best) and fit.is_no_worse(best, old best)
+    invariant every at in 0..min(number * per_block, @gaps.size) {
+      not @gaps[at].improves_on(service, job, best)
+    }
+
     var hopes = u64(@blocks[number].hopes(probe))
+    prove every at in number * per_block..min((number + 1) * per_block, @gaps.size) {
+      if @gaps[at].improves_on(service, job, best) { has_bit(hopes, at % per_block) }
+    } by {
+      prove at / per_block == number
+      hope_is_kept(@blocks[number], at % per_block, probe, @gaps[at], service, job, best)
+    }
+
     while hopes != 0 {
+      invariant probe.stands_for(service, job, best) and fit.is_no_worse(best, old best)
+      invariant every at in 0..min((number + 1) * per_block, @gaps.size) {
+        if @gaps[at].improves_on(service, job, best) {
+          at >= number * per_block and has_bit(hopes, at - number * per_block)
+        }
+      }
+
+      decreases hopes
+
       gap = @gaps.get(number * per_block + masks.first_set_bit(hopes)) else break
       hopes = masks.clear_first_set_bit(hopes)
       found = gap.fit(service, job) else continue
@@ -91,6 +131,8 @@ data Probe {
 }
 
 inline fn Probe.new(service: Service, job: Job, best: Fit?) -> Probe {
+  claim result.stands_for(service, job, best)
+
   // No empty drive is as long as this one.
   rival = best else Fit { empty_seconds: u32.max_value(), start: 0, car: 0 }
   Probe {
@@ -109,6 +151,10 @@ inline fn Probe.new(service: Service, job: Job, best: Fit?) -> Probe {
 
 // Returns a bit for each lane that has a better fit, if the drive to its next trip is left out.
 inline fn Block.hopes(self, probe: Probe) -> u16 {
+  claim every k in 0..per_block {
+    if @is_hope(k, probe) { has_bit(u64(result), k) }
+  }
+
   var empty = [u32(0); per_block]
   for k in 0..per_block {
     empty[k] = ((@x[k] - probe.x).abs() + (@y[k] - probe.y).abs()) * probe.pace
