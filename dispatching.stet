@@ -46,6 +46,11 @@ Reason is Shown {
 
 // Plans a batch, and gives each trip to the car with the shortest empty drive to it.
 pub fn dispatch(service: Service, requests: [Request], fleet: [Car]) -> Dispatch {
+  claim result.days.size == fleet.size
+  claim every number, day in result.days {
+    fleet_promises.can_drive_day(service, requests, fleet[number], day)
+  }
+
   made = plan(service, requests)
   placed = rounds.place_all(service, requests, fleet, first_round(service, requests, made))
   Placed { days, split, unserved } = take placed

@@ -1,5 +1,6 @@
 // Decides whether a trip fits in a gap in a car's day, and which of two fits is better.
 
+import ./fleet_promises { first_of, last_of }
 import ./promises
 import ./request { Car, Point, Request, Service }
 import ./trip { AnyTrip }
@@ -17,6 +18,20 @@ pub data Job {
 }
 
 pub fn Job.new(requests: [Request], trip: AnyTrip) -> Job {
+  claim result.pickup == first_of(trip).place and result.dropoff == last_of(trip).place
+  claim result.earliest == first_of(trip).time
+    and result.earliest + result.seconds == last_of(trip).time
+  claim every service: Service {
+    if fleet_promises.is_good_ride(service, requests, trip) {
+      result.seats == fleet_promises.seats_taken(requests, trip)
+    }
+  }
+
+  claim every delay: Int {
+    fleet_promises.can_wait(requests, trip, delay)
+      == (0 <= delay <= result.latest - result.earliest)
+  }
+
   (first, last) = (trip.first_stop(), trip.last_stop())
   rider = requests[first.request]
   var seats: Int = rider.seats, latest: Int = rider.latest

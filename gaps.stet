@@ -20,7 +20,7 @@ pub type Gaps {
 internal spec fn Gaps.has(self, gap: Gap) -> Bool {
   opaque
 
-  0 <= gap.closes - gap.opens <= u32.max_value()
+  0 <= gap.opens <= gap.closes <= u32.max_value()
     and @racks.get(rack_of(gap)) is some(rack)
     and gap.closes - gap.opens <= rack.longest
     and rack.shelves.get(period_of(@marks, gap.opens)) is some(filed)
@@ -36,7 +36,12 @@ pub fn Gaps.new(take marks: List<Int>) -> Gaps {
   Gaps { marks, racks: List.filled(33, rack) }
 }
 
-fn rack_of(gap: Gap) -> Size { 32 - u32(gap.closes - gap.opens).leading_zeros() }
+fn rack_of(gap: Gap) -> Size {
+  require 0 <= gap.opens <= gap.closes <= u32.max_value()
+  claim never panics
+
+  (gap.closes - gap.opens).bit_width()
+}
 
 fn period_of(marks: [Int], time: Int) -> Size { marks.partition_point(mark => mark <= time) }
 

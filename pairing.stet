@@ -9,6 +9,7 @@ import ./fare
 import ./pair
 import ./feasible
 import ./fit
+import ./fleet_promises
 import ./promises
 import ./request
 import ./rounds { Placed }

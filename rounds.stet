@@ -1,6 +1,7 @@
 // Gives a plan's trips to cars, in two rounds.
 
 import ./feasible { Pair }
+import ./fleet_promises { can_drive_day, is_good_ride }
 import ./request { Car, Request, Service }
 import ./schedule { Booking, Schedule }
 import ./trip { AnyTrip }
@@ -8,15 +9,19 @@ import ./trip { AnyTrip }
 pub data Placed { days: List<List<Booking>>, split: List<Pair>, unserved: List<Size> }
 
 // Places the trips, and then the passengers of each shared one that fitted no car, alone.
-pub fn place_all(
+internal fn place_all(
   service: Service,
   requests: [Request],
   fleet: [Car],
   take trips: List<AnyTrip>,
 ) -> Placed {
-  var filling = Schedule.new(service, fleet, marks_of(requests))
+  proved require every planned in trips { is_good_ride(service, requests, planned) }
+  claim result.days.size == fleet.size
+  claim every number, day in result.days { can_drive_day(service, requests, fleet[number], day) }
+
+  var filling = Schedule.new(service, requests, fleet, marks_of(requests))
   var split = List<Pair>(), unserved = List<Size>(), apart = List<AnyTrip>()
-  for refused in place_round(edit filling, requests, trips) {
+  for refused in place_round(edit filling, trips) {
     match refused {
       :solo(alone) => unserved.push(alone.stops[0].request)
       :shared(both) => {
@@ -28,9 +33,7 @@ pub fn place_all(
     }
   }
 
-  for refused in place_round(edit filling, requests, apart) {
-    unserved.push(refused.first_stop().request)
-  }
+  for refused in place_round(edit filling, apart) { unserved.push(refused.first_stop().request) }
 
   split.sort_by(pair => pair.a)
   unserved.sort()
@@ -38,15 +41,17 @@ pub fn place_all(
 }
 
 // Places trips one at a time, and returns those that fit nowhere.
-fn place_round(
-  edit filling: Schedule,
-  requests: [Request],
-  take trips: List<AnyTrip>,
-) -> List<AnyTrip> {
+fn place_round(edit filling: Schedule, take trips: List<AnyTrip>) -> List<AnyTrip> {
+  proved require every planned in trips { is_good_ride(filling.service, filling.requests, planned) }
+  spec service = old filling.service
+  spec requests = old filling.requests
+  spec fleet = old filling.fleet
+  claim filling.service == service and filling.requests == requests and filling.fleet == fleet
+
   trips.sort_by(planned => (planned.first_stop().time, lowest_request(planned)))
   var refused = List<AnyTrip>()
   for planned in trips {
-    if not filling.place(requests, planned) { refused.push(planned) }
+    if not filling.place(planned) { refused.push(planned) }
   }
 
   refused

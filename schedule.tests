@@ -1,4 +1,3 @@
-import ./request { Point }
 import ./samples { along, town }
 
 fn car_at(x: Int, shift_start: Int = 0) -> Car {
@@ -12,10 +11,8 @@ fn during(from: Int, to: Int, earliest: Int, latest: Int) -> Request {
 // Places each request alone, in the order given. Returns each car's requests, each with its start
 // and its empty drive.
 fn days_of(fleet: [Car], requests: [Request]) -> List<List<(Size, Int, Int)>> {
-  var filling = Schedule.new(town, fleet, [50, 500])
-  for index in 0..requests.size {
-    _ = filling.place(requests, :solo(trip.direct(town, requests, index)))
-  }
+  var filling = Schedule.new(town, requests, fleet, [50, 500])
+  for index in 0..requests.size { _ = filling.place(:solo(trip.direct(town, requests, index))) }
 
   filling.days.map(day => day.map(booking => {
     (booking.trip.first_stop().request, booking.trip.first_stop().time, booking.empty_seconds)

@@ -1,6 +1,7 @@
 // Turns a route into what passengers are offered: an itinerary and a fare.
 
 import ./fare { Cents }
+import ./fleet_promises
 import ./pair { Refusal }
 import ./promises
 import ./request { Point, Request, Service }
@@ -60,6 +61,9 @@ internal fn AnyTrip.riders(self) -> (Size, Size) {
 
 // Returns the same trip, with every stop this many seconds later.
 internal fn put_off(trip: AnyTrip, seconds: Int) -> AnyTrip {
+  claim fleet_promises.first_of(result).time == fleet_promises.first_of(trip).time + seconds
+  claim if seconds >= 0 { fleet_promises.is_put_off(trip, result) }
+
   match trip {
     :shared(both) => {
       [one, two, three, four] = both.stops
@@ -126,6 +130,8 @@ pub fn solo(service: Service, requests: [Request], index: Size) -> SoloTrip? {
 // Returns a direct ride from the start of the window, however large the party.
 pub fn direct(service: Service, requests: [Request], index: Size) -> SoloTrip {
   require index < requests.size
+  claim fleet_promises.is_good_ride(service, requests, :solo(result))
+  claim result.stops[0].request == index and result.stops[0].time == requests[index].earliest
 
   alone = requests[index]
   ride = Ride { pickup_at: alone.earliest, dropoff_at: alone.earliest + service.direct_time(alone) }
