@@ -51,6 +51,39 @@ pub fn dispatch(service: Service, requests: [Request], fleet: [Car]) -> Dispatch
     fleet_promises.can_drive_day(service, requests, fleet[number], day)
   }
 
+  // Nobody is lost or carried twice, and nobody is left whom a car could still take.
+  claim every index in 0..requests.size {
+    fleet_promises.rides_of(result.days, index) + result.unserved.count(left => left == index) == 1
+  }
+
+  claim every index in result.unserved {
+    index < requests.size
+      and fleet_promises.none_could_take(service, fleet, result.days, requests[index])
+  }
+
+  // A pair is only split if its trip fits nowhere, and only the plan's pairs share.
+  claim every both in result.plan.shared {
+    fleet_promises.is_driven(result.days, :shared(both))
+      or any parted in result.split { promises.is_pair_of(parted, both) }
+  }
+
+  claim every parted in result.split {
+    any both in result.plan.shared {
+      promises.is_pair_of(parted, both)
+        and fleet_promises.fits_nowhere(service, requests, fleet, result.days, :shared(both))
+    }
+  }
+
+  claim every real: Trip {
+    if fleet_promises.has_trip(result.days, :shared(real)) {
+      any both in result.plan.shared { fleet_promises.is_put_off(:shared(both), :shared(real)) }
+    }
+  }
+
+  claim result.split.strictly_sorted((one, other) => one.a < other.a)
+  claim result.unserved.strictly_sorted((one, other) => one < other)
+  claim identical(result.plan, plan(service, requests))
+
   made = plan(service, requests)
   placed = rounds.place_all(service, requests, fleet, first_round(service, requests, made))
   Placed { days, split, unserved } = take placed
@@ -61,6 +94,14 @@ pub fn dispatch(service: Service, requests: [Request], fleet: [Car]) -> Dispatch
 // Returns a plan's trips, and one for each party that's too large for it, since a van may seat
 // them.
 fn first_round(service: Service, requests: [Request], made: Plan) -> List<AnyTrip> {
+  claim every both: Trip { result.has(:shared(both)) == made.shared.has(both) }
+  claim every index: Int {
+    rounds.riding(result, index)
+      == made.shared.count(offer => promises.is_on(offer, index))
+        + made.solo.count(alone => alone.stops[0].request == index)
+        + made.too_large.count(party => party == index)
+  }
+
   made.shared.map(both => AnyTrip.shared(both))
     + made.solo.map(alone => AnyTrip.solo(alone))
     + made.too_large.map(index => AnyTrip.solo(trip.direct(service, requests, index)))

@@ -176,6 +176,28 @@ pub spec fn fits_nowhere(
   }
 }
 
+// Whether a car could drive a request by itself, at any time in its window and at any place in a
+// day.
+pub spec fn could_take(service: Service, car: Car, day: [Booking], asked: Request) -> Bool {
+  opaque
+
+  direct = drive_time(service, asked.pickup, asked.dropoff)
+  asked.seats <= car.seats and any at: Int, start: Int {
+    asked.earliest <= start <= asked.latest
+      and has_room(service, car, day, at, asked.pickup, start, asked.dropoff, start + direct)
+  }
+}
+
+pub spec fn none_could_take(
+  service: Service,
+  fleet: [Car],
+  days: [List<Booking>],
+  asked: Request,
+) -> Bool {
+  days.size == fleet.size
+    and every number, car in fleet { not could_take(service, car, days[number], asked) }
+}
+
 // The number of the fleet's trips that a request is on.
 pub spec fn rides_of(days: [List<Booking>], index: Int) -> Int {
   days.sum(day => day.count(booking => is_aboard(booking.trip, index)))
