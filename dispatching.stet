@@ -22,6 +22,9 @@ pub type Dispatch {
   fleet: List<Car>,
   spot_of: List<Spot?>,
 }
+  // What `outcome_for` relies on.
+  claim @spot_of.size == @plan.requests.size and finds_bookings(@spot_of, @days)
+  claim every index, spot in @spot_of { (spot is none) == @unserved.has(index) }
 
 // Where a trip is in `days`.
 data Spot { car: Size, at: Size }
@@ -82,7 +85,7 @@ pub fn dispatch(service: Service, requests: [Request], fleet: [Car]) -> Dispatch
 
   claim result.split.strictly_sorted((one, other) => one.a < other.a)
   claim result.unserved.strictly_sorted((one, other) => one < other)
-  claim identical(result.plan, plan(service, requests))
+  claim identical(result.plan, plan(service, requests)) and result.fleet == fleet
 
   made = plan(service, requests)
   placed = rounds.place_all(service, requests, fleet, first_round(service, requests, made))
@@ -109,9 +112,27 @@ fn first_round(service: Service, requests: [Request], made: Plan) -> List<AnyTri
 
 // Returns where each request's trip is, if it has one.
 fn spots_of(days: [List<Booking>], requests: Size) -> List<Spot?> {
+  claim result.size == requests and finds_bookings(result, days)
+  claim every index, spot in result {
+    (spot is none) == (fleet_promises.rides_of(days, index) == 0)
+  }
+
   var spot_of = List<Spot?>.filled(requests, none)
   for car, day in days {
+    invariant spot_of.size == requests and finds_bookings(spot_of, days)
+    invariant every index, spot in spot_of {
+      (spot is none) == (fleet_promises.rides_of(days[..car], index) == 0)
+    }
+
+    spec before = spot_of
     for at, booking in day {
+      invariant spot_of.size == requests and finds_bookings(spot_of, days)
+      invariant every index, spot in spot_of {
+        (spot is none)
+          == (before[index] is none
+            and day[..at].count(done => fleet_promises.is_aboard(done.trip, index)) == 0)
+      }
+
       (a, b) = booking.trip.riders()
       spot_of[a] = Spot { car, at }
       spot_of[b] = Spot { car, at }
@@ -121,9 +142,30 @@ fn spots_of(days: [List<Booking>], requests: Size) -> List<Spot?> {
   spot_of
 }
 
+// Whether each spot has a trip that its request is on.
+spec fn finds_bookings(spot_of: [Spot?], days: [List<Booking>]) -> Bool {
+  every index, spot in spot_of {
+    if spot is some(Spot { car, at }) {
+      car < days.size
+        and at < days[car].size
+        and fleet_promises.is_aboard(days[car][at].trip, index)
+    }
+  }
+}
+
 // Returns the car and the trip that a request of the batch is on, or else why it's unserved.
 pub fn Dispatch.outcome_for(self, index: Size) -> Outcome {
   require index < @spot_of.size
+  claim (result is :unserved(_)) == @unserved.has(index)
+  claim if result is :served(Assignment { car, booking }) {
+    car < @days.size and @days[car].has(booking) and fleet_promises.is_aboard(booking.trip, index)
+  }
+
+  claim if result is :unserved(reason) {
+    fleet_promises.is_first_reason(@plan.service, @fleet, @plan.requests[index].unpacked(), reason)
+  }
+
+  claim never panics
 
   if @spot_of[index] is some(Spot { car, at }) {
     return :served(Assignment { car, booking: @days[car][at] })
@@ -133,10 +175,30 @@ pub fn Dispatch.outcome_for(self, index: Size) -> Outcome {
 }
 
 fn why_unserved(service: Service, fleet: [Car], asked: Request) -> Reason {
+  claim fleet_promises.is_first_reason(service, fleet, asked, result)
+
   if not fleet.any(car => car.seats >= asked.seats) { return :too_few_seats }
 
   job = fit.Job.alone(service, asked)
   for number, car in fleet {
+    invariant every done in 0..number {
+      not fleet_promises.could_take(service, fleet[done], [], asked)
+    }
+
+    spec start = fit.Gap.whole_shift(car, number).start_of(service, job)
+    prove if fit.Gap.whole_shift(car, number).admits(service, job) {
+      fleet_promises.has_room(
+        service,
+        car,
+        [],
+        0,
+        asked.pickup,
+        start,
+        asked.dropoff,
+        start + job.seconds,
+      )
+    }
+
     if fit.Gap.whole_shift(car, number).fit(service, job) is not none { return :busy }
   }
 

@@ -1,6 +1,7 @@
 // The terms that the claims about dispatching are written in. As in promises.stet, none of this is
 // compiled, and it calls none of the code that it judges.
 
+import ./pairing { Reason }
 import ./promises { can_drive, drive_time }
 import ./request { Car, Point, Request, Service }
 import ./schedule { Booking }
@@ -196,6 +197,22 @@ pub spec fn none_could_take(
 ) -> Bool {
   days.size == fleet.size
     and every number, car in fleet { not could_take(service, car, days[number], asked) }
+}
+
+// Whether a reason is the first that's true of a request that no car could take.
+pub spec fn is_first_reason(
+  service: Service,
+  fleet: [Car],
+  asked: Request,
+  reason: Reason,
+) -> Bool {
+  has_seats = any car in fleet { asked.seats <= car.seats }
+  is_in_reach = any car in fleet { could_take(service, car, [], asked) }
+  match reason {
+    :too_few_seats => not has_seats
+    :out_of_reach => has_seats and not is_in_reach
+    :busy => has_seats and is_in_reach
+  }
 }
 
 // The number of the fleet's trips that a request is on.
