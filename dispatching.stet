@@ -64,7 +64,7 @@ pub fn dispatch(service: Service, requests: [Request], fleet: [Car]) -> Dispatch
       and fleet_promises.none_could_take(service, fleet, result.days, requests[index])
   }
 
-  // A pair is only split if its trip fits nowhere, and only the plan's pairs share.
+  // A pair is only split if its trip fits nowhere, and only the plan's other pairs share.
   claim every both in result.plan.shared {
     fleet_promises.is_driven(result.days, :shared(both))
       or any parted in result.split { promises.is_pair_of(parted, both) }
@@ -79,7 +79,10 @@ pub fn dispatch(service: Service, requests: [Request], fleet: [Car]) -> Dispatch
 
   claim every real: Trip {
     if fleet_promises.has_trip(result.days, :shared(real)) {
-      any both in result.plan.shared { fleet_promises.is_put_off(:shared(both), :shared(real)) }
+      (any both in result.plan.shared { fleet_promises.is_put_off(:shared(both), :shared(real)) })
+        and every parted in result.split {
+          not promises.is_on(real, parted.a) and not promises.is_on(real, parted.b)
+        }
     }
   }
 

@@ -50,7 +50,9 @@ internal fn place_all(
 
   claim every real: AnyTrip {
     if real is :shared(_) and has_trip(result.days, real) {
-      any planned in old trips { is_put_off(planned, real) }
+      (any planned in old trips { is_put_off(planned, real) }) and every pair in result.split {
+        not is_aboard(real, pair.a) and not is_aboard(real, pair.b)
+      }
     }
   }
 
@@ -59,6 +61,14 @@ internal fn place_all(
 
   var filling = Schedule.new(service, requests, fleet, marks_of(requests))
   refused = place_round(edit filling, trips)
+  prove every planned in refused, real: AnyTrip, index: Int {
+    if has_trip(filling.days, real) and is_aboard(planned, index) { not is_aboard(real, index) }
+  } by {
+    prove riding(refused, index) >= 1
+    prove rides_of(filling.days, index) == 0
+    is_counted(filling.days, real, index)
+  }
+
   refused_apart = place_round(edit filling, apart(service, requests, refused))
 
   left = refused.filter(planned => planned is :solo(_)) + refused_apart

@@ -67,6 +67,18 @@ internal fn Schedule.place(edit self, planned: AnyTrip) -> Bool {
     rides_of(@days, index) == rides_of(old @days, index) + Int(result and is_aboard(planned, index))
   }
 
+  // The trip goes where it fits best, and no other is moved.
+  claim if result {
+    any choice: Choice, real: AnyTrip {
+      (old self).is_best(planned, choice)
+        and is_put_off(planned, real)
+        and first_of(real).time == first_of(planned).time + choice.delay
+        and has_one_more(@service, @fleet, old @days, @days, choice.car, choice.at, real)
+    }
+  } else {
+    @days == old @days
+  }
+
   claim follows(@service, @requests, @fleet, old @days, @days)
   claim every real: AnyTrip {
     if has_trip(@days, real) { has_trip(old @days, real) or is_put_off(planned, real) }
@@ -86,31 +98,9 @@ internal fn Schedule.place(edit self, planned: AnyTrip) -> Bool {
 fn Schedule.choose(self, planned: AnyTrip) -> Choice? {
   proved require is_good_ride(@service, @requests, planned)
   claim if result is some(choice) {
-    choice.car < @fleet.size
-      and fits(
-        @service,
-        @requests,
-        @fleet[choice.car],
-        @days[choice.car],
-        choice.at,
-        planned,
-        choice.delay,
-      )
+    @is_best(planned, choice)
   } else {
     fits_nowhere(@service, @requests, @fleet, @days, planned)
-  }
-
-  // The shortest empty drive wins, then the earliest start, car, and place in that car's day.
-  claim every number in 0..@fleet.size, at: Int, delay: Int {
-    if fits(@service, @requests, @fleet[number], @days[number], at, planned, delay) {
-      result is some(choice)
-        and (
-          @empty_drive(choice.car, choice.at, planned),
-          choice.delay,
-          Int(choice.car),
-          Int(choice.at),
-        ) <= (@empty_drive(number, at, planned), delay, number, at)
-    }
   }
 
   job = Job.new(@requests, planned)
@@ -130,6 +120,20 @@ fn Schedule.choose(self, planned: AnyTrip) -> Choice? {
   proof takes_its_time(@service, @requests, planned)
   at = position_of(@service, car, day, job, best)
   Choice { car: best.car, at, delay: best.start - job.earliest }
+}
+
+// Whether a choice fits, and no other that does has a shorter empty drive, or else an earlier
+// start, car, or place in that car's day.
+spec fn Schedule.is_best(self, planned: AnyTrip, choice: Choice) -> Bool {
+  (car, place) = (Int(choice.car), Int(choice.at))
+  car < @fleet.size
+    and fits(@service, @requests, @fleet[car], @days[car], place, planned, choice.delay)
+    and every number in 0..@fleet.size, at: Int, delay: Int {
+      if fits(@service, @requests, @fleet[number], @days[number], at, planned, delay) {
+        (@empty_drive(car, place, planned), choice.delay, car, place)
+          <= (@empty_drive(number, at, planned), delay, number, at)
+      }
+    }
 }
 
 spec fn Schedule.empty_drive(self, number: Int, at: Int, trip: AnyTrip) -> Int {

@@ -82,3 +82,7 @@ proof fn has_no_repeats<T: Exact>(items: [T], key: fn(T) -> Int) {
     prove key(items[..later][at]) == wanted and key(items[later..][0]) == key(items[later])
   }
 }
+
+proof fn is_counted(days: [List<Booking>], real: AnyTrip, index: Int) {
+  claim if has_trip(days, real) and is_aboard(real, index) { rides_of(days, index) >= 1 }
+}
