@@ -122,14 +122,12 @@ fn spots_of(days: [List<Booking>], requests: Size) -> List<Spot?> {
 
   var spot_of = List<Spot?>.filled(requests, none)
   for car, day in days {
-    invariant spot_of.size == requests and finds_bookings(spot_of, days)
     invariant every index, spot in spot_of {
       (spot is none) == (fleet_promises.rides_of(days[..car], index) == 0)
     }
 
     spec before = spot_of
     for at, booking in day {
-      invariant spot_of.size == requests and finds_bookings(spot_of, days)
       invariant every index, spot in spot_of {
         (spot is none)
           == (before[index] is none
@@ -184,10 +182,6 @@ fn why_unserved(service: Service, fleet: [Car], asked: Request) -> Reason {
 
   job = fit.Job.alone(service, asked)
   for number, car in fleet {
-    invariant every done in 0..number {
-      not fleet_promises.could_take(service, fleet[done], [], asked)
-    }
-
     spec start = fit.Gap.whole_shift(car, number).start_of(service, job)
     prove if fit.Gap.whole_shift(car, number).admits(service, job) {
       fleet_promises.has_room(

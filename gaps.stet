@@ -91,12 +91,6 @@ pub fn Gaps.best_fit(self, service: Service, job: Job) -> Fit? {
 
       rack.shelves[period].search(service, job, edit best)
     }
-
-    prove every gap: Gap {
-      if @has(gap) and rack_of(gap) == number and gap.admits(service, job) {
-        first <= period_of(@marks, gap.opens) <= last
-      }
-    }
   }
 
   best

@@ -72,7 +72,6 @@ internal fn place_all(
   refused_apart = place_round(edit filling, apart(service, requests, refused))
 
   left = refused.filter(planned => planned is :solo(_)) + refused_apart
-  prove every index: Int { riding(left, index) <= 1 and riding(refused, index) <= 1 }
   prove every planned in left {
     planned.first_stop().request < requests.size
       and none_could_take(service, fleet, filling.days, requests[planned.first_stop().request])
@@ -95,7 +94,6 @@ fn place_round(edit filling: Schedule, take trips: List<AnyTrip>) -> List<AnyTri
   trips.sort_by(planned => (planned.first_stop().time, lowest_request(planned)))
   var refused = List<AnyTrip>()
   for at, planned in trips {
-    invariant filling.service == service and filling.requests == requests and filling.fleet == fleet
     invariant is_round(
       service,
       requests,
@@ -162,7 +160,6 @@ fn pairs_of(trips: [AnyTrip]) -> List<Pair> {
 
   prove every index: Int { pairs.count(pair => pair.a == index) <= riding(trips, index) }
   pairs.sort_by(pair => pair.a)
-  prove every index: Int { pairs.count(pair => pair.a == index) <= 1 }
   proof has_no_repeats(pairs, pair => Int(pair.a))
 
   pairs

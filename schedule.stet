@@ -90,7 +90,6 @@ internal fn Schedule.place(edit self, planned: AnyTrip) -> Bool {
   proof stays_good(@service, @requests, planned, real)
   @book(choice.car, choice.at, real)
   proof insertion_follows(@service, @requests, @fleet, before, @days, choice.car, choice.at, real)
-  prove is_put_off(planned, @days[choice.car][choice.at].trip)
   true
 }
 
@@ -104,6 +103,9 @@ fn Schedule.choose(self, planned: AnyTrip) -> Choice? {
   }
 
   job = Job.new(@requests, planned)
+
+  // Every way to fit the trip is in a gap that the search knows of, and starts no sooner than the
+  // search would have it.
   prove every number in 0..@fleet.size, at: Int, delay: Int {
     if fits(@service, @requests, @fleet[number], @days[number], at, planned, delay) {
       gap = gap_of(@fleet[number], number, @days[number], at)
@@ -117,7 +119,6 @@ fn Schedule.choose(self, planned: AnyTrip) -> Choice? {
   best = @gaps.best_fit(@service, job) else return none
   (car, day) = (@fleet[best.car], @days[best.car])
   proof times_rise(@service, @requests, car, day)
-  proof takes_its_time(@service, @requests, planned)
   at = position_of(@service, car, day, job, best)
   Choice { car: best.car, at, delay: best.start - job.earliest }
 }

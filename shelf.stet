@@ -83,7 +83,6 @@ pub simd fn Shelf.search(self, service: Service, job: Job, edit best: Fit?) {
 
   var probe = Probe.new(service, job, best)
   for number in 0..@gaps.size.ceil_div(per_block) {
-    invariant probe.stands_for(service, job, best) and fit.is_no_worse(best, old best)
     invariant every at in 0..min(number * per_block, @gaps.size) {
       not @gaps[at].improves_on(service, job, best)
     }
@@ -92,12 +91,10 @@ pub simd fn Shelf.search(self, service: Service, job: Job, edit best: Fit?) {
     prove every at in number * per_block..min((number + 1) * per_block, @gaps.size) {
       if @gaps[at].improves_on(service, job, best) { has_bit(hopes, at % per_block) }
     } by {
-      prove at / per_block == number
       hope_is_kept(@blocks[number], at % per_block, probe, @gaps[at], service, job, best)
     }
 
     while hopes != 0 {
-      invariant probe.stands_for(service, job, best) and fit.is_no_worse(best, old best)
       invariant every at in 0..min((number + 1) * per_block, @gaps.size) {
         if @gaps[at].improves_on(service, job, best) {
           at >= number * per_block and has_bit(hopes, at - number * per_block)

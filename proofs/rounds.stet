@@ -56,19 +56,6 @@ proof fn leaves_no_way(
   first = fleet_promises.first_of(planned)
   claim first.request < requests.size
     and none_could_take(service, fleet, days, requests[first.request])
-
-  prove every number, car in fleet, at: Int, start: Int {
-    not first.time <= start <= requests[first.request].latest
-      or not fleet_promises.fits(
-        service,
-        requests,
-        car,
-        days[number],
-        at,
-        planned,
-        start - first.time,
-      )
-  }
 }
 
 proof fn has_no_repeats<T: Exact>(items: [T], key: fn(T) -> Int) {
@@ -76,10 +63,6 @@ proof fn has_no_repeats<T: Exact>(items: [T], key: fn(T) -> Int) {
   claim every later in 0..items.size, at in 0..later { key(items[at]) != key(items[later]) } by {
     wanted = key(items[at])
     count_join(items[..later], items[later..], item => key(item) == wanted)
-    count_range(items[..later], item => key(item) == wanted)
-    count_range(items[later..], item => key(item) == wanted)
-    prove identical(items[..later] + items[later..], items)
-    prove key(items[..later][at]) == wanted and key(items[later..][0]) == key(items[later])
   }
 }
 

@@ -107,6 +107,7 @@ proof fn times_rise(service: Service, requests: [Request], car: Car, day: [Booki
   require can_drive_day(service, requests, car, day)
   claim is_in_order(day)
 
+  // No trip ends before it starts, or starts before the last one ended.
   prove every booking in day { first_of(booking.trip).time <= last_of(booking.trip).time } by {
     takes_its_time(service, requests, booking.trip)
   }
@@ -114,25 +115,6 @@ proof fn times_rise(service: Service, requests: [Request], car: Car, day: [Booki
   prove every at in 1..day.size {
     last_of(day[at - 1].trip).time <= first_of(day[at].trip).time
   }
-
-  prove every later in 0..day.size, at in 0..later {
-    last_of(day[at].trip).time <= first_of(day[later].trip).time
-  } by {
-    ends_before(day, at, later)
-  }
-}
-
-proof fn ends_before(day: [Booking], at: Int, later: Int) {
-  require 0 <= at < later < day.size
-  require every booking in day { first_of(booking.trip).time <= last_of(booking.trip).time }
-  require every next in 1..day.size {
-    last_of(day[next - 1].trip).time <= first_of(day[next].trip).time
-  }
-
-  claim last_of(day[at].trip).time <= first_of(day[later].trip).time
-  decreases later
-
-  if at < later - 1 { ends_before(day, at, later - 1) }
 }
 
 proof fn stays_drivable(
@@ -220,9 +202,5 @@ proof fn insertion_follows(
       no_shortcut(service, first, last, first_of(next.trip).place)
       no_shortcut(service, last_of(planned).place, first, first_of(next.trip).place)
     }
-  }
-
-  prove every other in 0..before[number].size {
-    before[number][other].trip == after[number][if other < at { other } else { other + 1 }].trip
   }
 }
