@@ -39,8 +39,8 @@ None.
 - A pair whose only orders within its limits save nothing is refused for that, even if an order that
   breaks a limit would have saved.
 - An outranked pair's rival is whichever of its two requests' trips saves more, or A's if they tie.
-- Asking about a request that isn't in the batch, or about one paired with itself, is the caller's
-  bug, and panics.
+- Asking a plan or a dispatch about a request that isn't in the batch, or about one paired with itself,
+  is the caller's bug, and panics.
 
 ### Dispatching
 - A car has a starting place, its own seats, and a shift that includes both of its ends. Their ranges
@@ -60,5 +60,5 @@ None.
 - A request whose solo trip fits no car is unserved. Its reason is the first that's true: no car has
   enough seats; it's out of reach of every car that has, even with nothing else to do; or every car
   that could drive it is busy.
-- Split pairs are listed by their earlier request, and unserved requests in the batch's order.
+- Split pairs are listed by their earlier request, with what they'd have saved, and unserved requests in the batch's order.
 - The plan that's kept isn't changed, so it still calls a split pair paired, and has the planned times.

@@ -1,15 +1,16 @@
 # pairing
 A Stet package that pairs ride requests into shared trips. It decides every pair in all four stop
 orders with SIMD, chooses disjoint pairs by the driving time that they save, and returns itineraries,
-divided fares, and the reason that any pair was refused. It uses no ports.
+divided fares, and the reason that any pair was refused. Given a fleet, it also gives every trip a car.
+It uses no ports.
 
 Add it with `stet add PATH_TO_THIS_FOLDER rides/pairing`, and then:
 
 ```stet
-import rides/pairing { Request, Service }
+import rides/pairing { Car, Request, Service }
 
 fn main() {
-  service = Service { seats: 4, seconds_per_block: 30, base_cents: 250, cents_per_block: 45 }
+  service = Service.new(seats: 4, seconds_per_block: 30, base_cents: 250, cents_per_block: 45)
   requests = [
     Request.new((0, 0), (12, 8), window: (0, 300), max_detour: 240),
     Request.new((2, 1), (11, 9), window: (120, 420), max_detour: 180),
@@ -23,6 +24,18 @@ fn main() {
   }
 
   Console.print("{plan.explain(0, 2)}")
+
+  fleet = [Car.new((0, 3), shift: (0, 3600), seats: 3)]
+  done = pairing.dispatch(service, requests, fleet)
+  for index in 0..requests.size {
+    match done.outcome_for(index) {
+      :served(seat) => {
+        start = seat.booking.trip.first_stop().time
+        Console.print("{index} is in car {seat.car}, on a trip that starts at {start} s")
+      }
+      :unserved(reason) => Console.print("{index} is unserved: {reason}")
+    }
+  }
 }
 ```
 ```text
@@ -32,19 +45,26 @@ fn main() {
 690 s: dropoff 1
 659 + 581 = 1240 cents
 together they need 5 seats, which is more than a car has
+0 is in car 0, on a trip that starts at 90 s
+1 is in car 0, on a trip that starts at 90 s
+2 is unserved: no car has enough seats
 ```
-[demo/main.stet](demo/main.stet) is a longer example: `stet build demo/main.stet -o tmp/demo && tmp/demo`.
+[demo/main.stet](demo/main.stet) is a longer example of planning: `stet build demo/main.stet -o tmp/demo && tmp/demo`.
 
 ## Calls
-A request is known by its position in the batch.
+A request is known by its position in the batch, and a car by its position in the fleet.
 
 | Call | What it gives |
 |-|-|
 | `Request.new(pickup, dropoff, window, max_detour, seats)` | A request. It fails with `InvalidRequest` if a number is out of range. |
+| `Service.new(seats, seconds_per_block, base_cents, cents_per_block)` | A service, or else `InvalidService`. |
+| `Car.new(place, shift, seats)` | A car, or else `InvalidCar`. Its shift includes both ends. |
 | `plan(service, requests)` | A `Plan`, with the lists `shared`, `solo` and `too_large` (parties that no car can seat). |
 | `plan.trip_for(index)` | A request's shared trip, or none. |
 | `plan.explain(a, b)` | `:paired`, `:outranked` by a trip that saves at least as much, or `:refused`: too many seats, no saving, or a limit that each order breaks, and by how much. |
 | `feasible_pairs(service, requests)` | Every pair whose limits hold, with its saving, for a dispatcher that wants to choose for itself. |
+| `dispatch(service, requests, fleet)` | A `Dispatch`. Its `days` have each car's `Booking`s in driving order: a `:shared` or `:solo` trip at its real times, and the `empty_seconds` of driving before it. It also has the `split` pairs, the `unserved` requests, and the `plan` that it started from. |
+| `dispatch.outcome_for(index)` | `:served`, with the car and the booking, or `:unserved`, with a reason: `:too_few_seats`, `:out_of_reach` or `:busy`. |
 
 - **Time** is in whole seconds, and a drive takes `seconds_per_block` for each city block.
 - **A detour** is the time in the car, waiting included, beyond the direct drive.
@@ -53,11 +73,15 @@ A request is known by its position in the batch.
 - **Pairs are chosen** greatest saving first, which doesn't always give the greatest total.
 - **A fare** is `base_cents`, plus `cents_per_block` for each block driven. A shared one is divided in
   proportion to the two solo fares.
+- **Trips are given to cars** one at a time, in order of their planned first pickup. Each goes to the car
+  with the shortest empty drive to it, and is put off if that car would be late. A shared trip that fits
+  no car is split, and its passengers are placed alone after all the others. Empty driving is free.
+  [NOTES.md](NOTES.md) has the exact rules.
 
 The search's lanes have at most 32 bits, so the types have ranges: coordinates within ±30,000 blocks, times
 from 0 to 4 billion (Unix time fits), detours up to 100 million seconds, and 1 to 600 seconds a block.
-Seats and prices go up to a billion. Building a `Service` with a number that's out of range panics, so
-check one from outside first, with `pairing.Seats.of`, `pairing.Pace.of` or `pairing.Price.of`.
+Seats and prices go up to a billion. Writing out a record such as `Service { … }` with a number that's
+out of range panics, so use its `new` for numbers from outside.
 
 ## Speed
 Similar requests are put in blocks of 32. A request is first tried against bounds on the blocks, and
@@ -88,10 +112,29 @@ all ask for the very same ride, at different times: `plan` takes 0.4 s for 20,00
 To measure a large city's load: `stet build bench/dispatch.stet -o tmp/dispatch && tmp/dispatch`. For
 other sizes: `stet build bench/main.stet -o tmp/bench && tmp/bench 1000 10000`.
 
+### Dispatching
+The gaps in the cars' days are filed by their length and their time. A trip is tried with SIMD against
+those that are long enough and open at about the right time. That's done on one core. These times are
+for 100,000 requests and 2,000 cars, and include the plan.
+
+| The day | `dispatch` |
+|-|-|
+| An ordinary one, with too few cars or too many, shifts, a depot, or windows of any length | 0.2 to 0.6 s |
+| Cars are so small that every pair is split | 0.7 s |
+| As above, and most windows also last all day | 1.4 s |
+| Every window lasts all day, and rides are no longer than the drives between them | 1.3 to 2 s |
+
+The time grows with the requests times the cars that are free, and in the last two rows with the square
+of the requests. It's also quadratic if one car gets tens of thousands of trips out of order: 15 s for
+100,000. `outcome_for` looks through the fleet for an unserved request's reason, which takes up to 4 µs.
+
+To measure these: `stet build bench/fleet.stet -o tmp/fleet && tmp/fleet`.
+
 ## What's proved
-These hold for every batch, on every call that returns. The claims are in [pairing.stet](pairing.stet)
-and [request.stet](request.stet). [promises.stet](promises.stet) defines their terms, and calls none of
-the code that it judges. Its *plain check* asks whether two parties fit in a car, and whether any order
+These hold for every batch, on every call that returns. The claims are in [pairing.stet](pairing.stet),
+[dispatching.stet](dispatching.stet), [schedule.stet](schedule.stet) and [request.stet](request.stet).
+[promises.stet](promises.stet) and [fleet_promises.stet](fleet_promises.stet) define their terms, and call
+none of the code that they judge. The *plain check* asks whether two parties fit in a car, and whether any order
 and any timing at all would keep their limits.
 
 **Trips**
@@ -126,8 +169,28 @@ and any timing at all would keep their limits.
   two, and saves at least as much.
 - `trip_for` and `explain` don't panic, given requests of the batch (two different ones, for `explain`).
 
-**Requests**
-- `Request.new` accepts exactly the numbers that are in range, and keeps them as they're given.
+**Dispatches**
+- Every car can drive its day: it reaches each trip in time by the empty drive that's given, has seats
+  for everyone on it, and ends it within its shift.
+- Every dispatched trip takes its passengers where they asked, and keeps their pickup windows and detour
+  limits. Its fare is the tariff for its own stops, shares add up to the cent, and nobody pays more than
+  for riding alone.
+- Every request is on exactly one trip of one car, or else is listed once as unserved. It's unserved only
+  if no car could take it alone, at any time in its window and at any place in its finished day.
+- A pair of the plan is either driven on its planned trip, with every stop put off equally, or split. It's
+  split only if that trip fits nowhere in the finished days. Nobody else shares, and nor do those who
+  were split. Both lists are in the batch's order, and the plan that's kept is the one that `plan` gives.
+- Each time that a trip is placed, no other is moved, and no fit has a shorter empty drive, or else an
+  earlier start, car or place in the day. The order in which trips are placed is only tested.
+- `outcome_for` gives the car and the trip that a request is on, or else the first reason that's true. It
+  doesn't panic, given a request of the batch.
+
+The search for a fit is proved to miss none. That the one it finds is really in the car's day is checked on
+every call, which would otherwise panic.
+
+**Requests, services and cars**
+- `Request.new`, `Service.new` and `Car.new` accept exactly the numbers that are in range, and keep them as
+  they're given.
 
 The proofs go through the search that ships: its lanes in both widths, its bounds, its layout, and its
 workers, in any number and with turns of any length. Their lemmas are in [proofs/](proofs). They take
@@ -144,10 +207,15 @@ three minutes the first time.
 - The built program, on real threads and with and without AVX-512, agrees with `explain` on every pair
   of 64 batches of up to 4,097 requests, and on a sample of the pairs in batches of 40,000 and 66,000
   ([crosscheck/](crosscheck/main.stet)).
+- `dispatch` returns at all, and places trips in the right order. Tests compare it with the plain version
+  in [plain_dispatch.tests](plain_dispatch.tests), on up to 47 requests and 8 cars. The built program, with
+  and without AVX-512, gives the answers that trying every gap gave on 14 days of 100,000 requests and
+  2,000 cars ([test/fleet.sh](test/fleet.sh)). A fleet of more than 2^32 cars panics.
 - Another project can add the package and release the example above ([test/importer.sh](test/importer.sh)),
   and can prove its own claims about each call ([slow/importer_claims.sh](slow/importer_claims.sh), which
   is run by hand).
 - A search passes over the blocks that seats, windows or detour limits rule out.
-- The words in which a verdict is printed, and which number `InvalidRequest` blames.
+- The words in which a verdict or a reason is printed, and which number `InvalidRequest`, `InvalidService`
+  or `InvalidCar` blames.
 
 Speed and memory are only measured, by hand.
