@@ -14,7 +14,7 @@ stet new app tool empty
 cd app
 stet add "$package" rides/pairing
 cat >src/main.stet <<'END'
-import rides/pairing { Pair, Plan, Request, Service }
+import rides/pairing { Car, Dispatch, Pair, Plan, Request, Service }
 
 fn ask(opens: Int) -> Request {
   claim if succeeds { result.earliest == opens }
@@ -58,11 +58,35 @@ fn choices(service: Service, requests: [Request]) -> List<Pair> {
   pairing.feasible_pairs(service, requests)
 }
 
+fn van(starts: Int) -> Car {
+  claim if succeeds { result.shift_start == starts }
+
+  Car.new((0, 3), shift: (starts, 3600), seats: 6)
+}
+
+fn give_cars(service: Service, requests: [Request], fleet: [Car]) -> Dispatch {
+  claim result.days.size == fleet.size
+  claim every number, day in result.days, booking in day {
+    booking.trip.last_stop().time <= fleet[number].shift_end and booking.empty_seconds >= 0
+  }
+
+  claim every index in result.unserved { index < requests.size }
+
+  pairing.dispatch(service, requests, fleet)
+}
+
+fn is_served(done: Dispatch, index: Size) -> Bool {
+  claim result == not done.unserved.has(index)
+
+  done.outcome_for(index) is :served(_)
+}
+
 fn main() {
   service = Service { seats: 4, seconds_per_block: 30, base_cents: 250, cents_per_block: 45 }
   requests = [ask(0), ask(10), ask(20)]
   plan = dispatch(service, requests)
   Console.print("{is_riding(plan, 0)} {lost_by(plan, 0, 2)} {choices(service, requests).size}")
+  Console.print("{is_served(give_cars(service, requests, [van(0)]), 0)}")
 }
 END
 stet prove --thorough
