@@ -1,7 +1,12 @@
 # Notes
 
 ## Open questions
-None.
+- **May making up for a detour cost the other passenger more than riding alone?** The ticket limits the
+  amount only by the share of the one who gets it, which can break rules 4 and 10. Take A from (0, 0) to
+  (20, 0) and B from (2, 3) to (18, 3), at 10 s a block, 100 cents plus 10 a block, and 120 cents a minute
+  of detour. By the ticket they'd pay 73 and 287, but B pays 260 alone. The ticket doesn't name those
+  rules, so they're kept: the amount stops at B's solo fare, and they pay 100 and 260. So A can get less
+  than the detour's price, and rides free only if B's solo fare covers the whole trip.
 
 ## Rules that must always hold
 1. I'm picked up within my window, on an itinerary that a car can really drive.
@@ -18,6 +23,9 @@ None.
     pay more than alone.
 11. I'm in exactly one car, or unserved for a true reason, and unserved only if my solo trip fits
     nowhere in the finished days.
+12. If mine is the longer detour, the price of a detour never makes me pay more than I would without it.
+13. That price changes only shares: never who shares, a time, a car, or a trip's whole fare.
+14. With that price at 0, a shared fare is just divided in proportion to the solo fares.
 
 ## Other rules
 ### Planning
@@ -33,7 +41,12 @@ None.
 - A solo trip is planned to start when its window opens.
 - Getting in and out takes no time. Waiting isn't driving, so it's neither charged for nor taken off
   a saving.
-- Shares are rounded to the nearest cent, and A pays a cent that's evenly split.
+- A shared fare is first divided in proportion to the solo fares. Those shares are rounded to the nearest
+  cent, and A pays a cent that's evenly split.
+- Then the difference between the two detours is priced by the second, and rounded down to a cent. The
+  passenger with the longer detour pays that much less, and the other that much more. No more is moved
+  than the first one's share, or than would bring the other up to their solo fare.
+- The price of a minute of detour has the range of the other prices, and is 0 unless it's given.
 - A refusal gives the seats first. Otherwise it gives one limit for each order: the pickup window,
   or else A's detour, or else B's.
 - A pair whose only orders within its limits save nothing is refused for that, even if an order that
@@ -55,6 +68,7 @@ None.
   has to stay in its window. The trip has to end within the shift, and in time to reach the next.
 - Of all the fits, a trip takes the shortest empty drive to its first pickup, then the earliest start,
   then the earliest car in the fleet, then the earliest place in that car's day.
+- A trip that's put off keeps its detours and its shares.
 - Empty driving is never charged for. What's given before a trip is the drive in the finished day, so a
   trip that's placed ahead of it later changes that. A car doesn't drive back when its shift ends.
 - A request whose solo trip fits no car is unserved. Its reason is the first that's true: no car has
