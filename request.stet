@@ -39,6 +39,10 @@ pub data Service {
   seconds_per_block: Pace,
   base_cents: Price,
   cents_per_block: Price,
+
+  // What a passenger's share goes down by, and the other's up, for each minute that their detour is
+  // the longer of the two.
+  cents_per_detour_minute: Price = 0,
 }
 
 pub data Car {
@@ -104,7 +108,7 @@ pub fn Request.new(
 }
 
 // The part of a service that's out of range.
-pub type InvalidService = seats | pace | base_cents | cents_per_block
+pub type InvalidService = seats | pace | base_cents | cents_per_block | cents_per_detour_minute
 
 InvalidService is Shown {
   fn text(self) -> Text {
@@ -113,6 +117,7 @@ InvalidService is Shown {
       :pace => "the pace is out of range"
       :base_cents => "the base fare is out of range"
       :cents_per_block => "the price of a block is out of range"
+      :cents_per_detour_minute => "the price of a minute of detour is out of range"
     }
   }
 }
@@ -123,15 +128,18 @@ pub fn Service.new(
   seconds_per_block: Int,
   base_cents: Int,
   cents_per_block: Int,
+  cents_per_detour_minute: Int = 0,
 ) -> Service fails InvalidService {
   claim succeeds
     == (1 <= seats <= 1_000_000_000
       and 1 <= seconds_per_block <= 600
       and 0 <= base_cents <= 1_000_000_000
-      and 0 <= cents_per_block <= 1_000_000_000)
+      and 0 <= cents_per_block <= 1_000_000_000
+      and 0 <= cents_per_detour_minute <= 1_000_000_000)
 
   claim if succeeds {
-    result == Service { seats, seconds_per_block, base_cents, cents_per_block }
+    result
+      == Service { seats, seconds_per_block, base_cents, cents_per_block, cents_per_detour_minute }
   }
 
   Service {
@@ -139,6 +147,7 @@ pub fn Service.new(
     seconds_per_block: Pace.of(seconds_per_block) else fail :pace,
     base_cents: Price.of(base_cents) else fail :base_cents,
     cents_per_block: Price.of(cents_per_block) else fail :cents_per_block,
+    cents_per_detour_minute: Price.of(cents_per_detour_minute) else fail :cents_per_detour_minute,
   }
 }
 

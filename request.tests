@@ -51,6 +51,15 @@ test "a service's bad number is refused by name" {
   expect "{InvalidService.pace}" == "the pace is out of range"
 }
 
+test "a minute of detour has the range of the other prices, and is 0 unless it's given" {
+  price = each(0, 1_000_000_000)
+  expect Service.new(4, 10, 100, 10, price).cents_per_detour_minute == price
+  expect Service.new(4, 10, 100, 10).cents_per_detour_minute == 0
+  expect Service.new(4, 10, 100, 10, each(-1, 1_000_000_001)) fails :cents_per_detour_minute
+  expect "{InvalidService.cents_per_detour_minute}"
+    == "the price of a minute of detour is out of range"
+}
+
 test "a car's bad number is refused by name" {
   expect Car.new((0, 0), each((10, 9), (-1, 0), (0, 4_000_000_001)), 4) fails :shift
   expect Car.new(each((30_001, 0), (0, -30_001)), (0, 10_000), 4) fails :place
