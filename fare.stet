@@ -1,6 +1,6 @@
 // What a trip costs, and how two passengers divide that.
 
-import ./request { Request, Service }
+import ./request { Detour, Request, Service }
 
 // An amount that a tariff can come to. The limit keeps the product of two within an i128.
 pub type Cents = Int where 0 <= it <= 1 << 56
@@ -29,4 +29,14 @@ pub fn divide(total: Cents, solo_a: Cents, solo_b: Cents) -> (Cents, Cents) {
   both = i128(solo_a + solo_b)
   share_a = Int((2 * i128(total) * solo_a + both) / (2 * both))
   (share_a, total - share_a)
+}
+
+// Returns the cents that move from one passenger's share to the other's, when the first's detour is
+// longer by this many seconds. `headroom` is how much less the other is paying than they would
+// alone.
+pub fn compensation(service: Service, seconds: Detour, share: Cents, headroom: Cents) -> Cents {
+  owed = seconds * service.cents_per_detour_minute / 60
+
+  // Nobody is paid to ride, and nobody pays more than for riding alone.
+  min(owed, min(share, headroom))
 }

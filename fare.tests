@@ -20,3 +20,8 @@ test "the dearest trip on the grid is divided without overflow" {
   expect fare == 120_001_000_000_000
   expect divide(fare, fare, fare) == (60_000_500_000_000, 60_000_500_000_000)
 }
+
+test "the longest detour is priced without overflow" {
+  service = Service.new(4, 1, 0, 0, cents_per_detour_minute: 1_000_000_000)
+  expect compensation(service, 100_000_000, 1 << 56, 1 << 56) == 1_666_666_666_666_666
+}

@@ -45,7 +45,7 @@ pub spec fn is_good_ride(service: Service, requests: [Request], trip: AnyTrip) -
   match trip {
     :shared(both) => promises.is_rideable(service, requests, both)
       and promises.is_fairly_priced(service, requests, both)
-      and promises.is_divided_in_proportion(service, requests, both)
+      and promises.is_rightly_divided(service, requests, both)
     :solo(alone) => {
       [on, off] = alone.stops
       promises.carries(service, requests, on.request, on, off)

@@ -96,7 +96,7 @@ pub fn plan(service: Service, requests: [Request]) -> Plan {
   claim every offer in result.shared { promises.is_rideable(service, requests, offer) }
   claim every offer in result.shared { promises.is_prompt(service, requests, offer) }
   claim every offer in result.shared { promises.is_fairly_priced(service, requests, offer) }
-  claim every offer in result.shared { promises.is_divided_in_proportion(service, requests, offer) }
+  claim every offer in result.shared { promises.is_rightly_divided(service, requests, offer) }
   claim every offer in result.shared { promises.states_its_saving(service, requests, offer) }
   claim every offer in result.solo { promises.is_direct_ride(service, requests, offer) }
   claim every index in result.too_large {
@@ -201,7 +201,7 @@ fn trips_of(
     promises.is_rideable(service, requests, offer)
       and promises.is_prompt(service, requests, offer)
       and promises.is_fairly_priced(service, requests, offer)
-      and promises.is_divided_in_proportion(service, requests, offer)
+      and promises.is_rightly_divided(service, requests, offer)
       and promises.states_its_saving(service, requests, offer)
   }
 

@@ -394,16 +394,48 @@ pub spec fn is_fairly_priced(service: Service, requests: [Request], trip: Trip) 
     and 0 <= trip.b.cents <= solo_fare(service, requests[trip.b.request])
 }
 
-// Whether a trip quotes the true solo fares, and divides its own in proportion to them. A's share
-// is rounded to the nearest cent, and up from a half.
-pub spec fn is_divided_in_proportion(service: Service, requests: [Request], trip: Trip) -> Bool {
-  both = trip.a.solo_cents + trip.b.solo_cents
-  over = trip.a.cents * both - trip.fare_cents * trip.a.solo_cents
-  trip.a.request < requests.size
-    and trip.b.request < requests.size
-    and trip.a.solo_cents == solo_fare(service, requests[trip.a.request])
-    and trip.b.solo_cents == solo_fare(service, requests[trip.b.request])
-    and (both == 0 or -both < 2 * over <= both)
+// A's share of a fare that's divided in proportion to two solo fares. It's rounded to the nearest
+// cent, and up from a half.
+pub spec fn share_in_proportion(fare: Int, solo_a: Int, solo_b: Int) -> Int {
+  opaque
+
+  spec both = solo_a + solo_b
+  claim if both > 0 { -both < 2 * (result * both - fare * solo_a) <= both } else { result == 0 }
+
+  whole = solo_a + solo_b
+  if whole > 0 { (2 * fare * solo_a + whole).floor_div(2 * whole) } else { 0 }
+}
+
+// The seconds that an itinerary keeps one of its passengers in the car, beyond their direct drive.
+pub spec fn detour_of(service: Service, stops: [Stop; 4], index: Int) -> Int {
+  on = if stops[0].request == index { stops[0] } else { stops[1] }
+  off = if stops[2].request == index { stops[2] } else { stops[3] }
+  slack(service, on, off)
+}
+
+// The price of this many seconds of detour, rounded down to a cent.
+pub spec fn detour_price(service: Service, seconds: Int) -> Int {
+  (seconds * service.cents_per_detour_minute).floor_div(60)
+}
+
+// Whether a trip quotes the true solo fares, divides its own in proportion to them, and then moves
+// the price of the difference in detours off the share of whoever has the longer. That stops short
+// only where they ride free, or the other pays their whole solo fare.
+pub spec fn is_rightly_divided(service: Service, requests: [Request], trip: Trip) -> Bool {
+  (a, b, fare) = (trip.a, trip.b, trip.fare_cents)
+  usual_a = share_in_proportion(fare, a.solo_cents, b.solo_cents)
+  detour_a = detour_of(service, trip.stops, a.request)
+  detour_b = detour_of(service, trip.stops, b.request)
+  owed = detour_price(service, (detour_a - detour_b).abs())
+  a.request < requests.size
+    and b.request < requests.size
+    and a.solo_cents == solo_fare(service, requests[a.request])
+    and b.solo_cents == solo_fare(service, requests[b.request])
+    and if detour_a >= detour_b {
+      a.cents == max(usual_a - owed, max(0, fare - b.solo_cents))
+    } else {
+      b.cents == max(fare - usual_a - owed, max(0, fare - a.solo_cents))
+    }
 }
 
 // Whether a trip's saving is that of its itinerary, is the most that its pair could save, and is

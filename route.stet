@@ -90,7 +90,12 @@ pub inline fn attempt(service: Service, a: Request, b: Request, order: Order) ->
   :kept(Route { order, a: ride_a, b: ride_b, blocks })
 }
 
+// The seconds that a ride spends in the car, waiting included, beyond the direct drive.
+pub inline fn detour(service: Service, request: Request, ride: Ride) -> Int {
+  ride.dropoff_at - ride.pickup_at - service.direct_time(request)
+}
+
 inline fn excess_detour(service: Service, request: Request, ride: Ride) -> Int? {
-  excess = ride.dropoff_at - ride.pickup_at - service.direct_time(request) - request.max_detour
+  excess = detour(service, request, ride) - request.max_detour
   if excess > 0 { excess } else { none }
 }

@@ -86,7 +86,7 @@ pub fn shared(service: Service, requests: [Request], a: Size, b: Size) -> Trip f
   claim if succeeds { promises.is_rideable(service, requests, result) }
   claim if succeeds { promises.is_prompt(service, requests, result) }
   claim if succeeds { promises.is_fairly_priced(service, requests, result) }
-  claim if succeeds { promises.is_divided_in_proportion(service, requests, result) }
+  claim if succeeds { promises.is_rightly_divided(service, requests, result) }
   claim if succeeds { promises.states_its_saving(service, requests, result) }
   claim succeeds == promises.could_share(service, requests[a], requests[b])
 
@@ -108,11 +108,19 @@ pub fn shared(service: Service, requests: [Request], a: Size, b: Size) -> Trip f
   fare_cents = fare.metered(service, best.blocks)
   (solo_a, solo_b) = (fare.solo(service, request_a), fare.solo(service, request_b))
   (cents_a, cents_b) = fare.divide(fare_cents, solo_a, solo_b)
+
+  a_longer_by = route.detour(service, request_a, best.a) - route.detour(service, request_b, best.b)
+  moved_to_b = if a_longer_by >= 0 {
+    fare.compensation(service, a_longer_by, cents_a, solo_b - cents_b)
+  } else {
+    -fare.compensation(service, -a_longer_by, cents_b, solo_a - cents_a)
+  }
+
   Trip {
     stops,
     fare_cents,
-    a: Share { request: a, cents: cents_a, solo_cents: solo_a },
-    b: Share { request: b, cents: cents_b, solo_cents: solo_b },
+    a: Share { request: a, cents: cents_a - moved_to_b, solo_cents: solo_a },
+    b: Share { request: b, cents: cents_b + moved_to_b, solo_cents: solo_b },
     seconds_saved,
   }
 }
