@@ -66,7 +66,11 @@ fn expect_fair(service: Service, requests: [Request], trip: AnyTrip) {
     :solo(alone) => [(alone.stops[0].request, alone.fare_cents)]
   }
 
-  if trip is :shared(both) { expect both.a.cents + both.b.cents == both.fare_cents }
+  if trip is :shared(both) {
+    expect both.a.cents + both.b.cents == both.fare_cents
+    expect plain.shares(service, both.stops) == [both.a.cents, both.b.cents]
+  }
+
   for (index, cents) in shares {
     asked = requests[index]
     direct = plain.seconds(service, asked.pickup, asked.dropoff)
@@ -76,4 +80,30 @@ fn expect_fair(service: Service, requests: [Request], trip: AnyTrip) {
     expect cents
       <= service.base_cents + direct / service.seconds_per_block * service.cents_per_block
   }
+}
+
+test "the price of a detour changes nothing but shares" (drawn: Case) {
+  (service, requests, fleet) = drawn.inputs()
+  priced = dispatch(service, requests, fleet)
+  free = dispatch(Service { ..service, cents_per_detour_minute: 0 }, requests, fleet)
+  expect priced.plan.shared.map(without_shares) == free.plan.shared.map(without_shares)
+  expect (priced.plan.solo, priced.plan.too_large) == (free.plan.solo, free.plan.too_large)
+  expect days_without_shares(priced) == days_without_shares(free)
+  expect (priced.split, priced.unserved) == (free.split, free.unserved)
+  for index in free.unserved { expect priced.outcome_for(index) == free.outcome_for(index) }
+}
+
+fn without_shares(both: Trip) -> Trip {
+  Trip { ..both, a: Share { ..both.a, cents: 0 }, b: Share { ..both.b, cents: 0 } }
+}
+
+fn days_without_shares(done: Dispatch) -> List<List<Booking>> {
+  var days = copy done.days
+  for edit day in days {
+    for edit booking in day {
+      if booking.trip is :shared(both) { booking.trip = :shared(without_shares(both)) }
+    }
+  }
+
+  days
 }

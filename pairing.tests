@@ -39,6 +39,13 @@ test "a plan has the plain version's pairs and savings" (world: World, size: u8,
   expect offered == possible.filter(found => partners[found.a] == found.b)
 }
 
+test "a plan has the plain version's shares" (world: World, size: u8, seed: u32) {
+  (service, requests) = samples.batch(world, size, seed)
+  for offer in plan(service, requests).shared {
+    expect plain.shares(service, offer.stops) == [offer.a.cents, offer.b.cents]
+  }
+}
+
 test "each kind of verdict has its words" {
   made = plan(town, [
     along(0, 10),

@@ -3,6 +3,7 @@
 
 import ./feasible { Pair }
 import ./request { Point, Request, Service }
+import ./trip { Stop }
 
 pub fn seconds(service: Service, from: Point, to: Point) -> Int {
   ((from.x - to.x).abs() + (from.y - to.y).abs()) * service.seconds_per_block
@@ -73,4 +74,42 @@ pub fn partners(service: Service, requests: [Request]) -> List<Size?> {
   }
 
   partner_of
+}
+
+// What two passengers pay for an itinerary, the earlier in the batch first.
+pub fn shares(service: Service, stops: [Stop; 4]) -> List<Int> {
+  var solo = List<Int>(), detours = List<Int>()
+  for index in stops[..2].map(stop => stop.request).sorted() {
+    [on, off] = stops.filter(stop => stop.request == index) else panic("two stops each")
+    solo.push(tariff(service, [on, off]))
+    detours.push(off.time - on.time - seconds(service, on.place, off.place))
+  }
+
+  fare = tariff(service, stops)
+  if fare == 0 { return [0, 0] }
+  first = fare.mul_div(solo[0], solo.sum(), :half_up) else panic("it's at most the fare")
+  var paid: List<Int> = [first, fare - first]
+
+  (longer, other) = if detours[0] > detours[1] { (0, 1) } else { (1, 0) }
+  owed = (detours[longer] - detours[other]) * service.cents_per_detour_minute / 60
+  moved = min(owed, paid[longer])
+  paid[longer] -= moved
+  paid[other] += moved
+
+  // Whatever the other would pay beyond their solo fare is moved back.
+  if paid[other] > solo[other] {
+    paid[longer] += paid[other] - solo[other]
+    paid[other] = solo[other]
+  }
+
+  paid
+}
+
+fn tariff(service: Service, stops: [Stop]) -> Int {
+  var driven = 0
+  for at in 1..stops.size {
+    driven += seconds(service, stops[at - 1].place, stops[at].place)
+  }
+
+  service.base_cents + driven / service.seconds_per_block * service.cents_per_block
 }

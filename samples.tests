@@ -30,7 +30,9 @@ pub fn batch(world: World, size: Size, seed: u32) -> (Service, List<Request>) {
     cents_per_block: draw(edit rng, world, 0, 3, 99, 1_000_000_000),
   }
 
-  (service, List.filled_by(size, _ => any_request(edit rng, world)))
+  requests = List.filled_by(size, _ => any_request(edit rng, world))
+  cents_per_detour_minute = draw(edit rng, world, 0, 120, 200, 1_000_000_000)
+  (Service { ..service, cents_per_detour_minute }, requests)
 }
 
 // A batch of `count` tiny ones that are dealt together, so request i is in town i % count. Towns
