@@ -1,5 +1,6 @@
 // What a trip costs, and how two passengers divide that.
 
+import ./promises
 import ./request { Detour, Request, Service }
 
 // An amount that a tariff can come to. The limit keeps the product of two within an i128.
@@ -24,6 +25,7 @@ pub fn divide(total: Cents, solo_a: Cents, solo_b: Cents) -> (Cents, Cents) {
   // A share is within half a cent of the exact one, and the first is never a whole half below it.
   claim 2 * (result.0 * (solo_a + solo_b) - total * solo_a).abs() <= solo_a + solo_b
   claim total == 0 or 2 * (total * solo_a - result.0 * (solo_a + solo_b)) < solo_a + solo_b
+  claim result.0 == promises.share_in_proportion(total, solo_a, solo_b)
 
   if total == 0 { return (0, 0) }
   both = i128(solo_a + solo_b)

@@ -5,7 +5,7 @@ import ./feasible { Pair }
 import ./pair { Refusal }
 import ./request { Point, Request, Service }
 import ./route { Breach, Order, Ride }
-import ./trip { SoloTrip, Stop, Trip }
+import ./trip { Share, SoloTrip, Stop, Trip }
 
 pub spec fn is_on_grid(position: (Int, Int)) -> Bool {
   -30_000 <= position.0 <= 30_000 and -30_000 <= position.1 <= 30_000
@@ -436,6 +436,20 @@ pub spec fn is_rightly_divided(service: Service, requests: [Request], trip: Trip
     } else {
       b.cents == max(fare - usual_a - owed, max(0, fare - a.solo_cents))
     }
+}
+
+pub spec fn differs_only_in_shares(one: Trip, other: Trip) -> Bool {
+  (a, b) = (Share { ..other.a, cents: one.a.cents }, Share { ..other.b, cents: one.b.cents })
+  one == Trip { ..other, a, b }
+}
+
+// Whether each passenger whose detour is at least as long as the other's pays no more than on the
+// same trip with no price for detours.
+pub spec fn spares_the_longer_detour(service: Service, trip: Trip, unpriced: Trip) -> Bool {
+  detour_a = detour_of(service, trip.stops, trip.a.request)
+  detour_b = detour_of(service, trip.stops, trip.b.request)
+  (detour_a < detour_b or trip.a.cents <= unpriced.a.cents)
+    and (detour_b < detour_a or trip.b.cents <= unpriced.b.cents)
 }
 
 // Whether a trip's saving is that of its itinerary, is the most that its pair could save, and is

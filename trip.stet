@@ -125,6 +125,34 @@ pub fn shared(service: Service, requests: [Request], a: Size, b: Size) -> Trip f
   }
 }
 
+// The price of a detour changes nothing about a pair's trip but its shares, and only costs more to
+// a passenger whose detour is the shorter.
+pub proof fn price_only_moves_shares(service: Service, requests: [Request], a: Size, b: Size) {
+  require a < requests.size, b < requests.size, a != b
+
+  unpriced = Service { ..service, cents_per_detour_minute: 0 }
+  claim promises.could_share(service, requests[a], requests[b])
+    == promises.could_share(unpriced, requests[a], requests[b])
+  claim if shared(service, requests, a, b) returns with_price {
+    if shared(unpriced, requests, a, b) returns without {
+      promises.differs_only_in_shares(with_price, without)
+        and promises.spares_the_longer_detour(service, with_price, without)
+    }
+  }
+
+  prove every from: Point, to: Point {
+    promises.drive_time(service, from, to) == promises.drive_time(unpriced, from, to)
+  }
+
+  prove if pair.best_route(service, requests[a], requests[b]) returns one {
+    if pair.best_route(unpriced, requests[a], requests[b]) returns other { one == other }
+  }
+
+  prove if shared(service, requests, a, b) returns with_price {
+    if shared(unpriced, requests, a, b) returns without { with_price.stops == without.stops }
+  }
+}
+
 // Returns a direct ride from the start of the window, or none if the party doesn't fit in a car.
 pub fn solo(service: Service, requests: [Request], index: Size) -> SoloTrip? {
   require index < requests.size
