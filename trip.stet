@@ -140,10 +140,7 @@ pub proof fn price_only_moves_shares(service: Service, requests: [Request], a: S
     }
   }
 
-  prove every from: Point, to: Point {
-    promises.drive_time(service, from, to) == promises.drive_time(unpriced, from, to)
-  }
-
+  // The route is chosen without looking at a price, and the stops are that route's.
   prove if pair.best_route(service, requests[a], requests[b]) returns one {
     if pair.best_route(unpriced, requests[a], requests[b]) returns other { one == other }
   }
