@@ -107,7 +107,7 @@ fn main() {
 
     var rng = random.new(1)
     (requests, fleet) = (day.requests(edit rng), day.fleet(edit rng))
-    service = Service.new(4, day.pace, 250, 45)
+    service = Service.new(4, day.pace, 250, 45, cents_per_detour_minute: 30)
     start = Clock.monotonic()
     done = pairing.dispatch(service, requests, fleet)
     dispatched = Clock.monotonic()

@@ -36,6 +36,18 @@ fn dispatch(service: Service, requests: [Request]) -> Plan {
   pairing.plan(service, requests)
 }
 
+fn plan_unpriced(service: Service, requests: [Request]) -> Plan {
+  require service.cents_per_detour_minute == 0
+
+  // With no price for detours, A's share is in proportion, to the nearest cent.
+  claim every trip in result.shared {
+    both = trip.a.solo_cents + trip.b.solo_cents
+    2 * (trip.a.cents * both - trip.fare_cents * trip.a.solo_cents).abs() <= both
+  }
+
+  pairing.plan(service, requests)
+}
+
 fn is_riding(plan: Plan, index: Size) -> Bool {
   claim result == any trip in plan.shared { trip.a.request == index or trip.b.request == index }
 
@@ -86,6 +98,7 @@ fn main() {
   requests = [ask(0), ask(10), ask(20)]
   plan = dispatch(service, requests)
   Console.print("{is_riding(plan, 0)} {lost_by(plan, 0, 2)} {choices(service, requests).size}")
+  Console.print("{plan_unpriced(service, requests).shared.size}")
   Console.print("{is_served(give_cars(service, requests, [van(0)]), 0)}")
 }
 END
