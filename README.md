@@ -57,7 +57,7 @@ A request is known by its position in the batch, and a car by its position in th
 | Call | What it gives |
 |-|-|
 | `Request.new(pickup, dropoff, window, max_detour, seats)` | A request. It fails with `InvalidRequest` if a number is out of range. |
-| `Service.new(seats, seconds_per_block, base_cents, cents_per_block)` | A service, or else `InvalidService`. |
+| `Service.new(seats, seconds_per_block, base_cents, cents_per_block, cents_per_detour_minute)` | A service, or else `InvalidService`. The last price is 0 unless it's given. |
 | `Car.new(place, shift, seats)` | A car, or else `InvalidCar`. Its shift includes both ends. |
 | `plan(service, requests)` | A `Plan`, with the lists `shared`, `solo` and `too_large` (parties that no car can seat). |
 | `plan.trip_for(index)` | A request's shared trip, or none. |
@@ -73,6 +73,10 @@ A request is known by its position in the batch, and a car by its position in th
 - **Pairs are chosen** greatest saving first, which doesn't always give the greatest total.
 - **A fare** is `base_cents`, plus `cents_per_block` for each block driven. A shared one is divided in
   proportion to the two solo fares.
+- **The longer detour is made up for.** The difference between the two detours is priced at
+  `cents_per_detour_minute`, parts of a minute included, and rounded down to a cent. That much moves from
+  the share of the passenger with the longer detour to the other's, but it stops where the first rides
+  free or the other reaches their solo fare.
 - **Trips are given to cars** one at a time, in order of their planned first pickup. Each goes to the car
   with the shortest empty drive to it, and is put off if that car would be late. A shared trip that fits
   no car is split, and its passengers are placed alone after all the others. Empty driving is free.
@@ -132,7 +136,8 @@ To measure these: `stet build bench/fleet.stet -o tmp/fleet && tmp/fleet`.
 
 ## What's proved
 These hold for every batch, on every call that returns. The claims are in [pairing.stet](pairing.stet),
-[dispatching.stet](dispatching.stet), [schedule.stet](schedule.stet) and [request.stet](request.stet).
+[dispatching.stet](dispatching.stet), [schedule.stet](schedule.stet), [trip.stet](trip.stet) and
+[request.stet](request.stet).
 [promises.stet](promises.stet) and [fleet_promises.stet](fleet_promises.stet) define their terms, and call
 none of the code that they judge. The *plain check* asks whether two parties fit in a car, and whether any order
 and any timing at all would keep their limits.
@@ -145,8 +150,13 @@ and any timing at all would keep their limits.
 - A shared trip saves driving. Its `seconds_saved` is what its itinerary saves, and no order that keeps
   the pair's limits saves more.
 - A trip's fare is the tariff for its itinerary. The shares add up to it to the cent, and nobody pays
-  more than for riding alone. Each `solo_cents` is the true solo fare, and the shares are in proportion
-  to those, to the nearest cent.
+  more than for riding alone. Each `solo_cents` is the true solo fare.
+- The shares are in proportion to the solo fares, to the nearest cent, apart from what's moved for the longer
+  detour. That's exactly the amount described above, for the itinerary's own times, so it's nothing if the
+  detours are equal or the price is 0.
+- A pair can share with a price for detours just when it could with none, and its planned trip differs only
+  in the shares. The passenger with the longer detour never pays more for that price. That a whole plan has
+  the same pairs, and a dispatch the same cars and times, is only tested.
 
 **Plans**
 - Every request is in the plan exactly once, and is in `too_large` only if no car can seat it. Each
@@ -174,7 +184,7 @@ and any timing at all would keep their limits.
   for everyone on it, and ends it within its shift.
 - Every dispatched trip takes its passengers where they asked, and keeps their pickup windows and detour
   limits. Its fare is the tariff for its own stops, shares add up to the cent, and nobody pays more than
-  for riding alone.
+  for riding alone. Its shares are the plan's, and are right for the detours at its real times.
 - Every request is on exactly one trip of one car, or else is listed once as unserved. It's unserved only
   if no car could take it alone, at any time in its window and at any place in its finished day.
 - A pair of the plan is either driven on its planned trip, with every stop put off equally, or split. It's
@@ -211,6 +221,9 @@ three minutes the first time.
   in [plain_dispatch.tests](plain_dispatch.tests), on up to 47 requests and 8 cars. The built program, with
   and without AVX-512, gives the answers that trying every gap gave on 14 days of 100,000 requests and
   2,000 cars ([test/fleet.sh](test/fleet.sh)). A fleet of more than 2^32 cars panics.
+- The price of a detour changes nothing but shares in a whole plan or dispatch. Tests compare both with and
+  without it, on up to 47 requests and 8 cars. The 14 days above have a price, and their expected cars and
+  start times came from a build that had none.
 - Another project can add the package and release the example above ([test/importer.sh](test/importer.sh)),
   and can prove its own claims about each call ([slow/importer_claims.sh](slow/importer_claims.sh), which
   is run by hand).
