@@ -154,9 +154,9 @@ and any timing at all would keep their limits.
 - The shares are in proportion to the solo fares, to the nearest cent, apart from what's moved for the longer
   detour. That's exactly the amount described above, for the itinerary's own times, so it's nothing if the
   detours are equal or the price is 0.
-- A pair can share with a price for detours just when it could with none, and its planned trip differs only
-  in the shares. The passenger with the longer detour never pays more for that price. That a whole plan has
-  the same pairs, and a dispatch the same cars and times, is only tested.
+- A pair can share with a price for detours just when it could with none, and the trip that's worked out
+  for it differs only in the shares. The passenger with the longer detour never pays more for that price.
+  That a whole plan has the same trips, and a dispatch the same cars and times, is only tested.
 
 **Plans**
 - Every request is in the plan exactly once, and is in `too_large` only if no car can seat it. Each
