@@ -59,7 +59,7 @@ A request is known by its position in the batch, and a car by its position in th
 | `Request.new(pickup, dropoff, window, max_detour, seats)` | A request. It fails with `InvalidRequest` if a number is out of range. |
 | `Service.new(seats, seconds_per_block, base_cents, cents_per_block, cents_per_detour_minute)` | A service, or else `InvalidService`. The last price is 0 unless it's given. |
 | `Car.new(place, shift, seats)` | A car, or else `InvalidCar`. Its shift includes both ends. |
-| `plan(service, requests)` | A `Plan`, with the lists `shared`, `solo` and `too_large` (parties that no car can seat). |
+| `plan(service, requests)` | A `Plan`, with the lists `shared`, `solo` and `too_large` (parties that need more than the service's seats). |
 | `plan.trip_for(index)` | A request's shared trip, or none. |
 | `plan.explain(a, b)` | `:paired`, `:outranked` by a trip that saves at least as much, or `:refused`: too many seats, no saving, or a limit that each order breaks, and by how much. |
 | `feasible_pairs(service, requests)` | Every pair whose limits hold, with its saving, for a dispatcher that wants to choose for itself. |
@@ -132,6 +132,9 @@ The time grows with the requests times the cars that are free, and in the last t
 of the requests. It's also quadratic if one car gets tens of thousands of trips out of order: 15 s for
 100,000. `outcome_for` looks through the fleet for an unserved request's reason, which takes up to 4 µs.
 
+Some days with all-day windows take 4 to 10 s, as when everyone rides alone to one station
+([REVIEWS.md](REVIEWS.md)).
+
 To measure these: `stet build bench/fleet.stet -o tmp/fleet && tmp/fleet`.
 
 ## What's proved
@@ -142,7 +145,11 @@ These hold for every batch, on every call that returns. The claims are in [pairi
 none of the code that they judge. The *plain check* asks whether two parties fit in a car, and whether any order
 and any timing at all would keep their limits.
 
-**Trips**
+Only `dispatch` knows the fleet. The other calls assume that a car with the service's seats is at each trip's
+first pickup. So a dispatch may put a planned trip off, split it, or give a van to a party that the plan calls
+too large.
+
+**Planned trips**
 - Every trip, shared or solo, can be driven in its times, takes its passengers where they asked, and
   keeps their pickup windows, their detour limits and the seat count.
 - A solo trip starts when its window opens, and a shared trip's second pickup is as early as its order
@@ -152,15 +159,15 @@ and any timing at all would keep their limits.
 - A trip's fare is the tariff for its itinerary. The shares add up to it to the cent, and nobody pays
   more than for riding alone. Each `solo_cents` is the true solo fare.
 - The shares are in proportion to the solo fares, to the nearest cent, apart from what's moved for the longer
-  detour. That's exactly the amount described above, for the itinerary's own times, so it's nothing if the
-  detours are equal or the price is 0.
-- A pair can share with a price for detours just when it could with none, and the trip that's worked out
-  for it differs only in the shares. The passenger with the longer detour never pays more for that price.
+  detour. That's the price of the difference between the detours, rounded down to a cent, but it stops where
+  one passenger rides free or the other reaches their solo fare.
+- The price of a detour never changes whether a pair can share, or anything about its trip but the shares.
+  The passenger with the longer detour never pays more because of that price.
   That a whole plan has the same trips, and a dispatch the same cars and times, is only tested.
 
 **Plans**
-- Every request is in the plan exactly once, and is in `too_large` only if no car can seat it. Each
-  list is in the batch's order.
+- Every request is in the plan exactly once, and is in `too_large` exactly when it needs more than the
+  service's seats. Each list is in the batch's order.
 - Every pair that could share and save driving is offered, unless one of the two is on a trip that saves
   more, or that saves as much and is earlier in the batch. So no two passengers are sent alone who could
   have shared.
@@ -171,10 +178,11 @@ and any timing at all would keep their limits.
   most that it could save.
 
 **Verdicts**
-- `explain` says `:paired` exactly when the two share a trip, and `:refused` exactly when no order and
-  no timing would keep their limits and save driving.
-- A refusal's numbers are true. For each order it names a limit that's broken, and some timing misses
-  that limit by just the excess given, while none that keeps the earlier limits misses it by less.
+- `explain` says `:paired` exactly when the two share a trip, and `:refused` exactly when they need too
+  many seats, or no order and no timing would keep their limits and save driving.
+- A refusal's numbers are true. For each order it names a limit that's broken, and the least that it
+  can be missed by. Pickup windows come first, then A's detour, and then B's: the limits before the one
+  that's named are kept, and those after it may be broken too.
 - An `:outranked` pair would save what it says. Its rival is a trip of the plan that has one of the
   two, and saves at least as much.
 - `trip_for` and `explain` don't panic, given requests of the batch (two different ones, for `explain`).
@@ -188,10 +196,12 @@ and any timing at all would keep their limits.
 - Every request is on exactly one trip of one car, or else is listed once as unserved. It's unserved only
   if no car could take it alone, at any time in its window and at any place in its finished day.
 - A pair of the plan is either driven on its planned trip, with every stop put off equally, or split. It's
-  split only if that trip fits nowhere in the finished days. Nobody else shares, and nor do those who
-  were split. Both lists are in the batch's order, and the plan that's kept is the one that `plan` gives.
-- Each time that a trip is placed, no other is moved, and no fit has a shorter empty drive, or else an
-  earlier start, car or place in the day. The order in which trips are placed is only tested.
+  split only if that trip fits nowhere in the finished days, though its stops might fit in another order.
+  Only the plan's pairs that weren't split share a trip.
+- `split` and `unserved` are in the batch's order, and the plan that's kept is the one that `plan` gives.
+- The step that places one trip moves no other, and takes the best fit that there is at that point: the
+  shortest empty drive, and then the earliest start, car and place in the day. That `dispatch` hands it the
+  trips in the right order is only tested.
 - `outcome_for` gives the car and the trip that a request is on, or else the first reason that's true. It
   doesn't panic, given a request of the batch.
 
