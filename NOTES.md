@@ -1,12 +1,7 @@
 # Notes
 
 ## Open questions
-- **May making up for a detour cost the other passenger more than riding alone?** The ticket limits the
-  amount only by the share of the one who gets it, which can break rules 4 and 10. Take A from (0, 0) to
-  (20, 0) and B from (2, 3) to (18, 3), at 10 s a block, 100 cents plus 10 a block, and 120 cents a minute
-  of detour. By the ticket they'd pay 73 and 287, but B pays 260 alone. The ticket doesn't name those
-  rules, so they're kept: the amount stops at B's solo fare, and they pay 100 and 260. So A can get less
-  than the detour's price, and rides free only if B's solo fare covers the whole trip.
+None.
 
 ## Rules that must always hold
 1. I'm picked up within my window, on an itinerary that a car can really drive.
@@ -15,7 +10,7 @@
 4. Our shares add up to the trip's fare, to the cent, and neither of us pays more than alone.
 5. The feasible pairs are exactly those that a plain check of each pair finds.
 6. My request is in the plan exactly once.
-7. If the plan doesn't pair two of us, the reason that we're given is true.
+7. If the plan doesn't pair two of us, the reason that we're given is true, whatever cars there are.
 8. If two of us could save driving together, the plan pairs us, or gives one of us a trip that saves at
    least as much.
 9. Every car can really drive its day, within its shift and its seats.
@@ -26,11 +21,13 @@
 12. If mine is the longer detour, the price of a detour never makes me pay more than I would without it.
 13. That price changes only shares: never who shares, a time, a car, or a trip's whole fare.
 14. With that price at 0, a shared fare is just divided in proportion to the solo fares.
+15. The order of my batch never makes listing its pairs need many times the memory.
 
 ## Other rules
 ### Planning
 - Ruling out a pair by a bound counts as evaluating it.
-- A plan takes a car with the service's seats to be at each trip's first pickup.
+- A plan takes a car with the service's seats to be at each trip's first pickup. So sharing goes by the
+  service's seats, and a dispatcher who wants vans shared gives the service more.
 - A pair that saves no driving is feasible if its limits hold, but it's never offered.
 - Of pairs that save the same, the one with the earlier request in the batch goes first, and then the
   one with the earlier second request.
@@ -60,8 +57,9 @@
   are those of a request. Making a car or a service from bad numbers fails, and names the bad part.
 - The first round places the plan's trips, and a solo trip for each party that it calls too large. They
   go one at a time, by planned first pickup and then by lowest request position.
-- A shared trip that fits no car is split. The second round places those passengers in the same way,
-  each alone and at the solo fare. Nobody is paired again.
+- A shared trip that fits no car is split, without trying its other stop orders. The second round places
+  those passengers in the same way, each alone and at the solo fare, even if waiting for that round costs
+  one of them a ride. Nobody is paired again.
 - A trip may go before, between or after a car's others, and never moves one. The car needs seats for
   everyone on it, and drives there empty, from its last drop-off or from its starting place once its
   shift has begun. If it would be late, every stop is put off by the least that will do, and each pickup
