@@ -1,0 +1,6 @@
+#!/bin/sh
+# Lists the pairs of up to 150,001 requests under a limit on memory, in several orders.
+set -e
+mkdir -p tmp
+stet build bench/memory.stet -o tmp/memory
+tmp/memory
