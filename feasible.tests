@@ -1,3 +1,4 @@
+import tasks
 import ./plain
 import ./samples { Obstacle, World, along, town }
 
@@ -55,6 +56,29 @@ test "and in generated batches of that size" (seed: u32, towns: u8) {
 test "and in one of more than 32 groups" {
   set_time_limit(120s)
   expect_plain_in_each_town(1101, 31, 7)
+}
+
+// Most requests have a few partners, in their own town. The patient ones have thousands, and are
+// put anywhere: together, or at even steps.
+test "memory goes by the requests and the pairs, in any order" (
+  patient: u8,
+  first: u8,
+  step: u8,
+  seed: u32,
+) {
+  (service, ordinary) = samples.towns(300, 8, seed)
+  var requests = copy ordinary
+  for k in 0..1 + patient % 8 {
+    requests.insert(Int(first) + k * Int(step), Request {
+      ..along(0, 2),
+      latest: 99_999,
+      max_detour: 99_999,
+    })
+  }
+
+  pairs = feasible_pairs(service, requests)
+  limits = tasks.Limits { memory: 32 * pairs.size + 200 * requests.size }
+  expect tasks.isolated(limits: limits, () => feasible_pairs(service, requests).size) == pairs.size
 }
 
 // The number of blocks that the first request of a batch is tried against, lane by lane.
