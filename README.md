@@ -110,8 +110,8 @@ long. A few requests that are far from the rest, in place or time, can make it t
 If the bounds rule out little, the time grows with the square of the batch. That happens when a crowd
 all ask for the very same ride, at different times: `plan` takes 0.4 s for 20,000, and 7 s for 100,000.
 
-`plan`'s memory is in proportion to the requests, even if every pair is feasible, while
-`feasible_pairs` needs 24 bytes for each pair that it returns.
+`plan`'s memory is in proportion to the requests, even if every pair is feasible. `feasible_pairs` needs
+32 bytes for each pair and up to 200 for each request, in any order, and returns a list of 24 bytes a pair.
 
 To measure a large city's load: `stet build bench/dispatch.stet -o tmp/dispatch && tmp/dispatch`. For
 other sizes: `stet build bench/main.stet -o tmp/bench && tmp/bench 1000 10000`.
@@ -237,8 +237,10 @@ three minutes the first time.
 - Another project can add the package and release the example above ([test/importer.sh](test/importer.sh)),
   and can prove its own claims about each call ([slow/importer_claims.sh](slow/importer_claims.sh), which
   is run by hand).
+- `feasible_pairs` keeps within the memory that's stated above, on batches of 2,400 with a few patient requests
+  anywhere in them, and lists the pairs of 150,001 within 48 MiB ([test/memory.sh](test/memory.sh)).
 - A search passes over the blocks that seats, windows or detour limits rule out.
 - The words in which a verdict or a reason is printed, and which number `InvalidRequest`, `InvalidService`
   or `InvalidCar` blames.
 
-Speed and memory are only measured, by hand.
+Speed, and the other calls' memory, are only measured, by hand.

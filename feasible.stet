@@ -1,7 +1,7 @@
 // Lists every feasible pair of a batch.
 //
-// A request's row is its pairs with later requests. Threads find a wave of rows in a compact form,
-// and then write them into place, so that little memory is needed besides the list itself.
+// A request's row is its pairs with later requests. Threads find all the rows in a compact form,
+// which gives the list's exact size, and then write them into place.
 
 part proofs/feasible
 
@@ -24,6 +24,8 @@ pub fn feasible_pairs(service: Service, requests: [Request]) -> List<Pair> {
   pairs_by(Wave { jobs: 32, rows_per_job: 64 }, service, requests)
 }
 
+// A wave is the rows that are found with one tree. It has at least this many jobs, unless it's the
+// last.
 data Wave { jobs: Size where it > 0, rows_per_job: Size where it > 0 }
 
 fn pairs_by(wave: Wave, service: Service, requests: [Request]) -> List<Pair> {
@@ -44,128 +46,68 @@ fn pairs_in<N: Width>(wave: Wave, frame: Frame, requests: [Request]) -> List<Pai
   proved require frame.suits<N>() and every request in requests { frame.covers(request) }
   claim promises.lists_pairs(frame.service, requests, result, 0, requests.size)
 
-  per_wave = wave.jobs * wave.rows_per_job
-  var jobs = List.filled(min(wave.jobs, requests.size.ceil_div(wave.rows_per_job)), Job<N> {})
-  var pairs = List<Pair>(), written = 0, start = 0
+  var jobs = List<Job>(), start = 0
   while start < requests.size {
-    invariant (jobs.size > 0 or requests.is_empty())
-      and 0 <= start <= requests.size
-      and 0 <= written <= pairs.size
-      and (start > 0 or written == 0)
-    invariant promises.lists_pairs(frame.service, requests, pairs[..written], 0, start)
+    invariant 0 <= start <= requests.size and are_jobs(frame.service, requests, jobs, 0, start)
 
     // A row has no use for earlier requests, so the tree is remade once half of them are behind.
     later = Tree<N>.new(frame, requests[start..], layout.for_listing)
     slots = later.slots()
-    if start == 0 and requests.size > per_wave {
-      // Zeros take no memory until they're written over, and then each thread pays for its own.
-      pairs = List.filled(estimate(later, slots, edit jobs), blank)
-    }
-
-    rows = slots.first_items(max(slots.size / 2, per_wave))
-    var first = 0
-    while first < rows.size {
-      invariant promises.lists_pairs(frame.service, requests, pairs[..written], 0, start + first)
-
-      these = rows[first..].first_items(per_wave)
-      find_rows(later, these, edit jobs)
-      spec before = pairs[..written]
-      written = write_rows(frame.service, start, jobs, written, edit pairs)
-      proof lists_a_wave(
-        frame.service,
-        requests,
-        start,
-        later,
-        these,
-        start + first,
-        jobs,
-        pairs[before.size..written],
-        jobs.size,
-      )
-      proof joins_lists(
-        frame.service,
-        requests,
-        before,
-        pairs[before.size..written],
-        0,
-        start + first,
-        start + first + these.size,
-      )
-      first += these.size
-    }
-
+    rows = slots.first_items(max(slots.size / 2, wave.jobs * wave.rows_per_job))
+    more = find_rows(later, start, rows, wave.rows_per_job)
+    proof does_a_wave(frame.service, requests, start, later, rows, wave.rows_per_job, more)
+    proof joins_jobs(frame.service, requests, jobs, more, start, start + rows.size)
+    jobs.append(more)
     start += rows.size
   }
 
-  pairs.truncate(written)
+  pairs = write_rows(frame.service, jobs)
+  proof lists_jobs(frame.service, requests, jobs, requests.size, pairs, jobs.size)
   pairs
 }
 
-// Writes the jobs' rows from `from` on, one job after another, and returns where they end.
-fn write_rows<N: Width>(
-  service: Service,
-  start: Size,
-  jobs: [Job<N>],
-  from: Size,
-  edit pairs: List<Pair>,
-) -> Size {
-  proved require from <= pairs.size
-  claim from <= result <= pairs.size
-    and result == from + found_by(jobs)
-    and pairs[..from] == (old pairs)[..from]
-  claim every k in 0..jobs.size { has_written(service, start, jobs, k, pairs[from..result]) }
+// Returns the jobs' rows, one job after another.
+fn write_rows(service: Service, jobs: [Job]) -> List<Pair> {
+  claim result.size == found_by(jobs)
+  claim every k in 0..jobs.size { has_written(service, jobs, k, result) }
 
-  var ends: List<Int> = [from], end = from
+  var ends: List<Int> = [0], end = 0
   for done, job in jobs {
-    invariant ends.size == done + 1 and end == from + found_by(jobs[..done])
-    invariant every k in 0..ends.size { ends[k] == from + found_by(jobs[..k]) }
+    invariant ends.size == done + 1 and end == found_by(jobs[..done])
+    invariant every k in 0..ends.size { ends[k] == found_by(jobs[..k]) }
 
     end += job.found.size
     ends.push(end)
   }
 
-  pairs.grow_to(end, blank)
+  var pairs = List.filled(end, blank)
   parallel.parts(edit pairs, ends, (k, edit part) => {
-    invariant every j in 0..k { has_written(service, start, jobs, j, pairs[from..end]) }
+    invariant every j in 0..k { has_written(service, jobs, j, pairs) }
 
-    jobs[k].write(service, start, edit part)
+    jobs[k].write(service, edit part)
   })
 
-  end
+  pairs
 }
 
-// Returns a little more than the number of pairs, going by a sample of the rows.
-fn estimate<N: Width>(all: Tree<N>, slots: [u32], edit jobs: [Job<N>]) -> Size {
-  proved require all.has_bounds() and every slot in slots { slot < all.size }
+// Divides some rows among jobs, in order. The tree has the requests from `start` on.
+fn find_rows<N: Width>(all: Tree<N>, start: Size, slots: [u32], per_job: Size) -> List<Job> {
+  proved require all.has_bounds() and per_job > 0 and every slot in slots { slot < all.size }
+  claim result.size == slots.size.ceil_div(per_job)
+  claim every k, job in result { job.has_share(all, start, slots, k, per_job) }
 
-  one_in = 64
-  find_rows(
-    all,
-    List.filled_by(slots.size / one_in, k => slots[k * one_in + k * 41 % one_in]),
-    edit jobs,
-  )
-  jobs.sum(job => job.found.size) * one_in * 5 / 4
+  var jobs = List.filled(slots.size.ceil_div(per_job), Job { start })
+  jobs.parallel_each((k, edit job) => job.find(all, slots.chunk_up_to(k, per_job)))
+  jobs
 }
 
-// Divides some rows among the jobs, in order.
-fn find_rows<N: Width>(all: Tree<N>, slots: [u32], edit jobs: [Job<N>]) {
-  proved require all.has_bounds() and every slot in slots { slot < all.size }
-  claim every k, job in jobs { job.has_share(all, slots, k, jobs.size) }
-
-  count = jobs.size
-  jobs.parallel_each(
-    (k, edit job) => job.find(all, slots[k * slots.size / count..(k + 1) * slots.size / count])
-  )
-}
-
-// A few rows, and the space to find them in.
-type Job<N: Width> {
+// A few rows, whose indexes count from `start` in the batch.
+type Job {
+  start: Size,
   rows: List<Row> = [],
 
   // Each has a partner's index in its high half, and the blocks that it saves in its low half.
   found: List<u64> = [],
-  nearby: List<u32> = [],
-  hits: List<Hit<N>> = [],
 }
 
 data Row { index: u32, size: Size }
@@ -174,27 +116,30 @@ data Row { index: u32, size: Size }
 data Hit<N> { saved: [N; per_block], block: u32, lanes: u32 }
 
 // Each stage has a loop of its own, so that the vector code doesn't wait on the others' branches.
-simd fn Job.find(edit self, all: Tree<N>, slots: [u32]) {
+simd fn Job.find<N: Width>(edit self, all: Tree<N>, slots: [u32]) {
   proved require all.has_bounds() and every slot in slots { slot < all.size }
+  proved require @rows.is_empty() and @found.is_empty()
   claim are_rows(all, slots, @rows, @found)
 
-  @rows.clear()
-  @found.clear()
+  var nearby = List<u32>(), hits = List<Hit<N>>()
+  @rows.reserve(slots.size)
   for slot in slots {
     (one, index) = (all.lane(slot), all.index(slot))
-    find_nearby(all, one, proof_only(slot), edit @nearby)
+    find_nearby(all, one, proof_only(slot), edit nearby)
 
-    @hits.grow_to(@nearby.size, Hit { saved: [N.infeasible; per_block], block: 0, lanes: 0 })
-    (hit_count, size) = try_blocks(all, one, index, proof_only(slot), @nearby, edit @hits[..])
+    hits.grow_to(nearby.size, Hit { saved: [N.infeasible; per_block], block: 0, lanes: 0 })
+    (hit_count, size) = try_blocks(all, one, index, proof_only(slot), nearby, edit hits[..])
 
     @rows.push(Row { index, size })
     @found.grow_by(size, 0)
     edit row = @found[@found.size - size..]
-    gather(all, proof_only(slot), @hits[..hit_count], edit row)
+    gather(all, proof_only(slot), hits[..hit_count], edit row)
     spec unsorted = row
     numbers.sort_u64s(edit row)
     proof sorting_makes_a_row(all, slot, unsorted, row)
   }
+
+  @found.shrink_to_fit()
 }
 
 // Keeps a hit for each block that has a partner. Returns the numbers of hits and of partners.
@@ -324,21 +269,20 @@ inline fn entry(partner: u32, saved: Int) -> u64 {
   (u64(partner) << 32) | u64(u32.wrap(saved))
 }
 
-// Its indexes count from `start` in the batch.
-fn Job.write(self, service: Service, start: Size, edit pairs: [Pair]) {
+fn Job.write(self, service: Service, edit pairs: [Pair]) {
   claim if pairs.size == @found.size == @rows.sum(row => row.size) {
-    are_written(service, start, @rows, @found, pairs)
+    are_written(service, @start, @rows, @found, pairs)
   }
 
   var at = 0
   for done, row in @rows {
     invariant at == @rows[..done].sum(each => each.size) and at <= min(pairs.size, @found.size)
-    invariant are_written(service, start, @rows[..done], @found[..at], pairs[..at])
+    invariant are_written(service, @start, @rows[..done], @found[..at], pairs[..at])
 
     for k in at..at + row.size {
       pairs[k] = Pair {
-        a: start + row.index,
-        b: start + Int(@found[k] >> 32),
+        a: @start + row.index,
+        b: @start + Int(@found[k] >> 32),
         seconds_saved: Int(i32.wrap(@found[k])) * service.seconds_per_block,
       }
     }

@@ -29,8 +29,7 @@ test "they're the same in waves of any size" (world: World, seed: u32, jobs: u8,
   expect pairs_by(wave, service, requests) == plain.feasible_pairs(service, requests)
 }
 
-// Past 2,048 requests there are several waves, the list's size is estimated, and the tree is
-// remade.
+// Past 2,048 requests there are several waves, each with its own tree.
 test "they're the same in a batch of several groups" {
   set_time_limit(120s)
   (service, requests) = samples.batch(each(World.all), 2100, 7)
@@ -84,9 +83,10 @@ test "memory goes by the requests and the pairs, in any order" (
 // The number of blocks that the first request of a batch is tried against, lane by lane.
 fn blocks_tried(service: Service, requests: [Request]) -> Size {
   all = Tree<i16>.new(Frame.new(service, requests), requests, layout.for_listing)
-  var job = Job<i16> {}
-  job.find(all, all.slots()[..1])
-  job.nearby.size
+  slot = all.slots()[0]
+  var nearby = List<u32>()
+  find_nearby(all, all.lane(slot), proof_only(slot), edit nearby)
+  nearby.size
 }
 
 test "parties that can't fit together aren't tried one by one" {

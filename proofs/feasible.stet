@@ -124,7 +124,9 @@ proof fn sorting_makes_a_row<N: Width>(all: Tree<N>, slot: Int, items: [u64], so
 // Whether `found` is the rows of these slots, one after another.
 spec fn are_rows<N: Width>(all: Tree<N>, slots: [u32], rows: [Row], found: [u64]) -> Bool {
   decreases rows.size
-  claim if result { found.size == rows.sum(row => row.size) }
+  claim if result {
+    rows.size == slots.size and found.size == rows.sum(row => row.size)
+  }
 
   row = rows.last() else return slots.is_empty() and found.is_empty()
   slot = slots.last() else return false
@@ -135,14 +137,16 @@ spec fn are_rows<N: Width>(all: Tree<N>, slots: [u32], rows: [Row], found: [u64]
     and are_rows(all, slots[..slots.size - 1], rows[..rows.size - 1], found[..at])
 }
 
-// Where the share of job k begins, of some rows that are divided among `count` jobs.
-spec fn share_start(rows: Int, k: Int, count: Int) -> Int {
-  if count > 0 { k * rows / count } else { 0 }
-}
-
-spec fn Job.has_share(self, all: Tree<N>, slots: [u32], k: Int, count: Int) -> Bool {
-  (from, to) = (share_start(slots.size, k, count), share_start(slots.size, k + 1, count))
-  0 <= from <= to <= slots.size and are_rows(all, slots[from..to], @rows, @found)
+spec fn Job.has_share<N: Width>(
+  self,
+  all: Tree<N>,
+  start: Int,
+  slots: [u32],
+  k: Int,
+  per_job: Int,
+) -> Bool {
+  (from, to) = (k * per_job, min((k + 1) * per_job, slots.size))
+  @start == start and 0 <= from <= to and are_rows(all, slots[from..to], @rows, @found)
 }
 
 spec fn is_written(service: Service, start: Int, index: Int, item: u64, pair: Pair) -> Bool {
@@ -168,21 +172,35 @@ spec fn are_written(
     and are_written(service, start, rows[..rows.size - 1], found[..at], pairs[..at])
 }
 
-spec fn found_by<N: Width>(jobs: [Job<N>]) -> Int { jobs.sum(job => job.found.size) }
+spec fn found_by(jobs: [Job]) -> Int { jobs.sum(job => job.found.size) }
 
-// Whether job k's rows are in their place in a wave's pairs.
-spec fn has_written<N: Width>(
-  service: Service,
-  start: Int,
-  jobs: [Job<N>],
-  k: Int,
-  pairs: [Pair],
-) -> Bool {
+// Whether job k's rows are in their place among the pairs.
+spec fn has_written(service: Service, jobs: [Job], k: Int, pairs: [Pair]) -> Bool {
   job = jobs.get(k) else return false
   (from, to) = (found_by(jobs[..k]), found_by(jobs[..k + 1]))
   0 <= from <= to <= pairs.size
     and (job.found.size != job.rows.sum(row => row.size)
-      or are_written(service, start, job.rows, job.found, pairs[from..to]))
+      or are_written(service, job.start, job.rows, job.found, pairs[from..to]))
+}
+
+// Whether writing a job would list the pairs of the requests from `first` on, one for each row. It
+// doesn't mention the job's tree, which is gone by the time that it's written.
+spec fn Job.would_list(self, service: Service, requests: [Request], first: Int) -> Bool {
+  opaque
+
+  @found.size == @rows.sum(row => row.size) and every pairs: List<Pair> {
+    if are_written(service, @start, @rows, @found, pairs) {
+      promises.lists_pairs(service, requests, pairs, first, first + @rows.size)
+    }
+  }
+}
+
+spec fn rows_in(jobs: [Job]) -> Int { jobs.sum(job => job.rows.size) }
+
+// Whether some jobs have the rows of the requests from `from` up to `to`, in order.
+spec fn are_jobs(service: Service, requests: [Request], jobs: [Job], from: Int, to: Int) -> Bool {
+  from + rows_in(jobs) == to
+    and every k, job in jobs { job.would_list(service, requests, from + rows_in(jobs[..k])) }
 }
 
 // Whether a tree has the requests from `start` on, and these are the slots of those from `first`
@@ -282,49 +300,88 @@ proof fn lists_a_job<N: Width>(
   }
 }
 
-// What the first `count` jobs have written.
-proof fn lists_a_wave<N: Width>(
+proof fn does_a_wave<N: Width>(
   service: Service,
   requests: [Request],
   start: Int,
   all: Tree<N>,
   slots: [u32],
-  first: Int,
-  jobs: [Job<N>],
+  per_job: Int,
+  jobs: [Job],
+) {
+  require are_slots(service, requests, start, all, slots, start), per_job > 0
+  require every k, job in jobs { job.has_share(all, start, slots, k, per_job) }
+  decreases jobs.size
+  claim are_jobs(service, requests, jobs, start, start + min(jobs.size * per_job, slots.size))
+
+  if jobs.last() is some(job) {
+    last = jobs.size - 1
+    (from, to) = (last * per_job, min(jobs.size * per_job, slots.size))
+    does_a_wave(service, requests, start, all, slots, per_job, jobs[..last])
+    prove job.has_share(all, start, slots, last, per_job)
+    prove every pairs: List<Pair> {
+      if are_written(service, start, job.rows, job.found, pairs) {
+        promises.lists_pairs(service, requests, pairs, start + from, start + to)
+      }
+    } by {
+      lists_a_job(
+        service,
+        requests,
+        start,
+        all,
+        slots[from..to],
+        start + from,
+        job.rows,
+        job.found,
+        pairs,
+      )
+    }
+
+    prove job.would_list(service, requests, start + from)
+  }
+}
+
+proof fn joins_jobs(
+  service: Service,
+  requests: [Request],
+  one: [Job],
+  other: [Job],
+  middle: Int,
+  to: Int,
+) {
+  require are_jobs(service, requests, one, 0, middle),
+    are_jobs(service, requests, other, middle, to)
+  claim are_jobs(service, requests, one + other, 0, to)
+}
+
+// What the first `count` jobs have written.
+proof fn lists_jobs(
+  service: Service,
+  requests: [Request],
+  jobs: [Job],
+  to: Int,
   pairs: [Pair],
   count: Int,
 ) {
-  require are_slots(service, requests, start, all, slots, first), 0 <= count <= jobs.size
-  require every k, job in jobs {
-    job.has_share(all, slots, k, jobs.size) and has_written(service, start, jobs, k, pairs)
-  }
-
+  require are_jobs(service, requests, jobs, 0, to), 0 <= count <= jobs.size
+  require every k in 0..jobs.size { has_written(service, jobs, k, pairs) }
   decreases count
   claim found_by(jobs[..count]) <= pairs.size
     and promises.lists_pairs(
       service,
       requests,
       pairs[..found_by(jobs[..count])],
-      first,
-      first + share_start(slots.size, count, jobs.size),
+      0,
+      rows_in(jobs[..count]),
     )
 
   if count > 0 {
-    job = jobs[count - 1]
-    (from, to) =
-      (share_start(slots.size, count - 1, jobs.size), share_start(slots.size, count, jobs.size))
     (at, end) = (found_by(jobs[..count - 1]), found_by(jobs[..count]))
-    lists_a_wave(service, requests, start, all, slots, first, jobs, pairs, count - 1)
-    lists_a_job(
-      service,
-      requests,
-      start,
-      all,
-      slots[from..to],
-      first + from,
-      job.rows,
-      job.found,
-      pairs[at..end],
-    )
+    (first, next) = (rows_in(jobs[..count - 1]), rows_in(jobs[..count]))
+    lists_jobs(service, requests, jobs, to, pairs, count - 1)
+    prove has_written(service, jobs, count - 1, pairs)
+    unfold jobs[count - 1].would_list(service, requests, first)
+    prove promises.lists_pairs(service, requests, pairs[at..end], first, next)
+    joins_lists(service, requests, pairs[..at], pairs[at..end], 0, first, next)
   }
 }
