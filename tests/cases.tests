@@ -128,3 +128,16 @@ test "each reason has its words" {
     "every car that could drive it is busy",
   ]
 }
+
+test "a van doesn't make two parties share, and the reason names the service's seats" {
+  tariff = Service.new(4, 20, 250, 45, cents_per_detour_minute: 30)
+  (parties, van) = ([Request { ..a, seats: 3 }, Request { ..a, seats: 3 }], car((0, 0), seats: 6))
+  done = pairing.dispatch(tariff, parties, [van])
+  expect days(done) == ["0 s empty, +A@0 -A@200, 700c"]
+  expect done.outcome_for(1) is :unserved(:busy)
+  expect "{done.plan.explain(0, 1)}"
+    == "together they need 6 seats, which is more than the service allows on a shared trip"
+
+  expect days(pairing.dispatch(Service { ..tariff, seats: 6 }, parties, [van]))
+    == ["0 s empty, +A@0 +B@0 -A@200 -B@200, 350c and 350c"]
+}
