@@ -82,6 +82,23 @@ fn expect_fair(service: Service, requests: [Request], trip: AnyTrip) {
   }
 }
 
+// A plan doesn't know the fleet, so nothing that it says of a car can be relied on.
+test "a verdict speaks of no car, and one about seats is true of the service" (drawn: Case) {
+  (service, requests, fleet) = drawn.inputs()
+  made = dispatch(service, requests, fleet).plan
+  for b in 0..min(requests.size, 12) {
+    for a in 0..b {
+      (words, needed) = ("{made.explain(a, b)}", requests[a].seats + requests[b].seats)
+      expect not words.contains("car")
+      expect words.contains("seats") == (needed > service.seats)
+      if needed > service.seats {
+        expect words
+          == "together they need {needed} seats, which is more than the service allows on a shared trip"
+      }
+    }
+  }
+}
+
 test "the price of a detour changes nothing but shares" (drawn: Case) {
   (service, requests, fleet) = drawn.inputs()
   priced = dispatch(service, requests, fleet)
