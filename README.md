@@ -44,7 +44,7 @@ fn main() {
 630 s: dropoff 0
 690 s: dropoff 1
 659 + 581 = 1240 cents
-together they need 5 seats, which is more than a car has
+together they need 5 seats, which is more than the service allows on a shared trip
 0 is in car 0, on a trip that starts at 90 s
 1 is in car 0, on a trip that starts at 90 s
 2 is unserved: no car has enough seats

@@ -6,7 +6,7 @@ import ./route { Attempt, Breach, Order, Ride, Route }
 
 // Why two requests can't be offered a shared trip.
 pub type Refusal =
-  // The number of seats that the two need together, which is more than a car has.
+  // The number of seats that the two need together, which is more than the service allows.
   | too_many_seats(Int)
   // Every order breaks a limit. This has a breach for each of the four.
   | breaks_limits(List<Breach>)
@@ -17,7 +17,8 @@ pub type Refusal =
 Refusal is Shown {
   fn text(self) -> Text {
     match self {
-      :too_many_seats(needed) => "together they need {needed} seats, which is more than a car has"
+      :too_many_seats(needed) =>
+        "together they need {needed} seats, which is more than the service allows on a shared trip"
       :breaks_limits(breaches) => breaches.map(describe).join("; ")
       :saves_nothing(0) => "sharing saves no driving"
       :saves_nothing(extra) => "sharing adds {extra} s of driving"

@@ -54,7 +54,7 @@ pub type Plan {
   pub readonly shared: List<Trip>,
   pub readonly solo: List<SoloTrip>,
 
-  // The requests for more seats than a car has.
+  // The requests for more seats than the service has.
   pub readonly too_large: List<Size>,
 
   // These are kept to explain the plan. `trip_of` has each request's position in `shared`, or

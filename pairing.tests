@@ -58,7 +58,8 @@ test "each kind of verdict has its words" {
 
   expect "{made.explain(1, 0)}" == "they share a trip"
   expect "{made.explain(2, 0)}" == "they would save 30 s, but 0 and 1 save 60 s"
-  expect "{made.explain(0, 3)}" == "together they need 5 seats, which is more than a car has"
+  expect "{made.explain(0, 3)}"
+    == "together they need 5 seats, which is more than the service allows on a shared trip"
   expect "{made.explain(0, 4)}" == "sharing saves no driving"
   expect "{made.explain(0, 5)}" == "sharing adds 140 s of driving"
 }

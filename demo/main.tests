@@ -23,7 +23,7 @@ test "the demo prints its plan and its reasons" {
       23:00 drop off Eli at (4, 2)
     No car is large enough for Fay
     Why not Ana and Cho? they would save 270 s, but 0 and 1 save 450 s
-    Why not Ana and Dev? together they need 5 seats, which is more than a car has
+    Why not Ana and Dev? together they need 5 seats, which is more than the service allows on a shared trip
     Why not Ana and Eli? in ABAB, A rides 240 s too long; in ABBA, A rides 720 s too long; in BAAB, A is picked up 1260 s late; in BABA, A is picked up 1260 s late
     """
 }
