@@ -1,0 +1,71 @@
+// Times dispatching 100,000 requests to 2,000 cars when every window lasts all day. It exits with 1
+// if a day takes over five times as long as one whose rides go all over town. Each digest covers
+// the answers, so that two builds can be compared.
+
+import pairing { Car, Dispatch, Request, Service }
+import random
+import ./by_turns
+
+const service = Service {
+  seats: 4,
+  seconds_per_block: 20,
+  base_cents: 250,
+  cents_per_block: 45,
+  cents_per_detour_minute: 30,
+}
+
+const size = 100_000
+
+type Place = (Int, Int)
+
+// Parties of 3 can't share, so there's a trip for each.
+fn day_of(ride: fn(Int) -> (Place, Place)) -> List<Request> {
+  List.filled_by(size, i => {
+    (from, to) = ride(i)
+    Request.new(from, to, (0, 86_400), max_detour: 300, seats: 3)
+  })
+}
+
+fn in_town(i: Int) -> Place { (i % 20, i / 20 % 20) }
+
+fn all_over_town() -> List<Request> {
+  var rng = random.new(1)
+  day_of(_ => (in_town(rng.below(400)), in_town(rng.below(400))))
+}
+
+fn dispatch(requests: [Request]) -> Dispatch {
+  fleet = List.filled_by(2000, j => Car.new(in_town(j), (0, 172_800), seats: 4))
+  pairing.dispatch(service, requests, fleet)
+}
+
+fn digest_of(done: Dispatch) -> Int {
+  var digest = 0
+  for number, day in done.days {
+    for booking in day {
+      start = booking.trip.first_stop()
+      digest = digest *% 1_000_003 +% (number + 2000 * (start.request + size * start.time))
+    }
+  }
+
+  digest
+}
+
+fn keeps_up(name: Str, requests: [Request], usual: [Request]) -> Bool {
+  done = dispatch(requests)
+  trips = done.days.sum(day => day.size)
+  Console.print("{name}: {trips} trips, {done.unserved.size} unserved, digest {digest_of(done)}")
+  by_turns.keeps_up(name, () => { _ = dispatch(requests) }, () => { _ = dispatch(usual) })
+}
+
+fn main() -> u8 {
+  usual = all_over_town()
+  lines = [((0, 0), (20, 0)), ((20, 0), (20, 10))]
+  var kept_up: List<Bool> = [
+    keeps_up("to a station", day_of(i => (in_town(i), (10, 10))), usual),
+    keeps_up("from it", day_of(i => ((10, 10), in_town(i))), usual),
+    keeps_up("one line after another", day_of(i => lines[i / 50_000]), usual),
+    keeps_up("two lines by turns", day_of(i => lines[i % 2]), usual),
+  ]
+
+  if kept_up.has(false) { 1 } else { 0 }
+}
