@@ -33,6 +33,38 @@ fn all_over_town() -> List<Request> {
   day_of(_ => (in_town(rng.below(400)), in_town(rng.below(400))))
 }
 
+// A stop, or a square district.
+data Area { corner: Place, side: Int }
+
+fn Area.any(edit rng: random.Rng) -> Area {
+  Area {
+    corner: (rng.below(3) * 10, rng.below(3) * 10),
+    side: if rng.chance(0.6) { 1 } else { 20 },
+  }
+}
+
+fn Area.place(self, edit rng: random.Rng) -> Place {
+  (@corner.0 + rng.below(@side), @corner.1 + rng.below(@side))
+}
+
+// A day of up to four lines, each of which starts where the last one ends. They're listed one after
+// another, or else by turns.
+fn any_day(seed: Int) -> List<Request> {
+  var rng = random.new(seed)
+  lines = 1 + rng.below(4)
+  var ends: List<Area> = [Area.any(edit rng)]
+  while ends.size <= lines {
+    next = Area.any(edit rng)
+    if next != ends.last() { ends.push(next) }
+  }
+
+  is_by_turns = rng.chance(0.25)
+  day_of(i => {
+    line = if is_by_turns { i % lines } else { i * lines / size }
+    (ends[line].place(edit rng), ends[line + 1].place(edit rng))
+  })
+}
+
 fn dispatch(requests: [Request]) -> Dispatch {
   fleet = List.filled_by(2000, j => Car.new(in_town(j), (0, 172_800), seats: 4))
   pairing.dispatch(service, requests, fleet)
@@ -66,6 +98,8 @@ fn main() -> u8 {
     keeps_up("one line after another", day_of(i => lines[i / 50_000]), usual),
     keeps_up("two lines by turns", day_of(i => lines[i % 2]), usual),
   ]
+
+  for seed in 0..12 { kept_up.push(keeps_up("day {seed}", any_day(seed), usual)) }
 
   if kept_up.has(false) { 1 } else { 0 }
 }

@@ -13,7 +13,7 @@ pub fn keeps_up<E>(name: Str, work: fn() fails E, yardstick: fn() fails E) -> Bo
     if taken <= allowed { break }
   }
 
-  verdict = if taken <= allowed { "" } else { ", TOO SLOW" }
-  Log.line("{name}: {taken.ms()} ms, against {(allowed / 5).ms()} ms{verdict}")
+  Log.line("{name}: {taken.ms()} ms, against {(allowed / 5).ms()} ms")
+  if taken > allowed { Log.line("{name} is too slow") }
   taken <= allowed
 }
