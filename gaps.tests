@@ -18,16 +18,18 @@ test "the search agrees with trying every gap, as gaps come and go" (
   world: World,
   size: u8,
   periods: u8,
+  shelf_size: u8,
   seed: u32,
 ) {
   (service, requests) = samples.batch(world, size % 150, seed)
   shapes = samples.stretched(requests, 1, 4)
   var rng = random.new(seed), all = List<Gap>()
-  var filed = Gaps.new(requests.first_items(periods % 4).map(asked => Int(asked.earliest)))
+  marks = requests.first_items(periods % 4).map(asked => Int(asked.earliest))
+  var filed = Gaps.new(marks, 4 + shelf_size % 40)
   for shape in shapes {
     gap = gap_like(shape, rng.below(20), rng.chance(0.5))
     filed.add(gap)
-    all.push(gap)
+    all.push_unique(gap)
     if rng.chance(0.3) { filed.remove(all.remove(rng.below(all.size))) }
 
     job = Job.alone(service, requests[rng.below(requests.size)])
@@ -51,4 +53,29 @@ test "a job is found a gap that it only just fits, at the ends of the ranges" {
   filed.add(Gap { car: 2, seats: 1, from: near, opens, to: none, closes: end })
   expect filed.best_fit(service, job)
     == Fit { empty_seconds: 72_000_000, start: opens + 72_000_000, car: 2 }
+}
+
+fn shuttle(number: Int) -> Gap {
+  (from, to, opens) = (Point { x: 20, y: 0 }, Point { x: 0, y: 0 }, number * 400)
+  Gap { car: number % 7, seats: 4, from, opens, to, closes: opens + 200 }
+}
+
+test "shelves that have been emptied are used again" {
+  var filed = Gaps.new([], 4)
+  for number in 0..500 {
+    filed.add(shuttle(number))
+    if number >= 10 { filed.remove(shuttle(number - 10)) }
+  }
+
+  expect filed.shelves.size < 10
+  expect filed.best_fit(samples.town, Job.alone(samples.town, Request {
+    ..samples.along(20, 0),
+    latest: 999_999,
+  })) == Fit { empty_seconds: 0, start: 490 * 400, car: 0 }
+}
+
+test "gaps that are just alike are kept once" {
+  var filed = Gaps.new([], 4)
+  for _ in 0..20 { filed.add(shuttle(1)) }
+  expect filed.shelves.map(one => one.gaps) == [[shuttle(1)]]
 }

@@ -191,8 +191,8 @@ fn lowest_request(planned: AnyTrip) -> Size {
   min(a, b)
 }
 
-// Returns up to 128 times, with about as many windows opening between each and the next.
+// Returns up to 32 times, with about as many windows opening between each and the next.
 fn marks_of(requests: [Request]) -> List<Int> {
-  count = min(requests.size / 16, 128)
+  count = min(requests.size / 128, 32)
   List<Int>.filled_by(count, at => requests[at * requests.size / count].earliest)
 }
