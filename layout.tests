@@ -1,3 +1,4 @@
+import random
 import ./samples { World, along, town }
 
 fn positions(size: Size) -> List<u32> { List.filled_by(size, index => u32(index)) }
@@ -32,6 +33,29 @@ test "so do those that differ in any one way that decides a pair" {
   requests = List.filled_by(128, index => if index % 2 == 0 { usual } else { other })
   order = arrange(Frame.new(town, requests), requests, each(for_choosing, for_listing))
   expect order.chunks(per_block).all(block => block.all(index => index % 2 == block[0] % 2))
+}
+
+// Such windows tell no two requests apart, so a block that's kept to some of them rules out
+// nothing.
+test "windows that all overlap are laid out as if they were all the same" (
+  moment: u32,
+  before: u32,
+  after: u32,
+  seed: u32,
+) {
+  var rng = random.new(seed)
+  (service, requests) = samples.batch(:city, 300, seed)
+  common = moment % 4_000_000_000
+  alike = requests.map(asked => Request { ..asked, earliest: common, latest: common })
+  overlapping = requests.map(asked => Request {
+    ..asked,
+    earliest: max(common - rng.below(Int(before) + 1), 0),
+    latest: min(common + rng.below(Int(after) + 1), 4_000_000_000),
+  })
+
+  priorities = each(for_choosing, for_listing)
+  expect arrange(Frame.new(service, overlapping), overlapping, priorities)
+    == arrange(Frame.new(service, alike), alike, priorities)
 }
 
 test "each block is in the batch's order" (world: World, size: u8, seed: u32) {

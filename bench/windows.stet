@@ -6,7 +6,8 @@ import pairing { Plan, Request, Service }
 import ./by_turns
 
 const size = 100_000
-const week = 604_800
+const day = 86_400
+const week = 7 * day
 
 type Rides = to_a_station | along_a_road
 
@@ -47,10 +48,24 @@ fn keeps_up(name: Str, rides: Rides, window: fn(Int) -> (Int, Int)) -> Bool {
   )
 }
 
+fn ready(i: Int) -> Int { i * 7919 % week }
+
 fn main() -> u8 {
   var kept_up = List<Bool>()
   for rides in Rides.all {
-    kept_up.push(keeps_up("closing together", rides, i => (i * 7919 % week, week)))
+    kept_up.extend([
+      keeps_up("closing together", rides, i => (ready(i), week)),
+      keeps_up("closing within an hour", rides, i => (ready(i), week + i * 13 % 3600)),
+      keeps_up("never closing", rides, i => (ready(i), 4_000_000_000)),
+      keeps_up("opening together", rides, i => (0, ready(i))),
+      keeps_up("closing each midnight", rides, i => (ready(i), (ready(i) + 1).round_up(day))),
+      keeps_up("lasting a day", rides, i => (ready(i), ready(i) + day)),
+      keeps_up(
+        "with a few in a hurry",
+        rides,
+        i => (ready(i), if i % 97 == 0 { ready(i) + 600 } else { week }),
+      ),
+    ])
   }
 
   if kept_up.has(false) { 1 } else { 0 }
