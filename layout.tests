@@ -26,7 +26,7 @@ test "so do those that differ in any one way that decides a pair" {
   other = each(
     along(50, 9),
     along(0, 50),
-    Request { ..usual, earliest: 5000 },
+    Request { ..usual, earliest: 15_000, latest: 24_999 },
     Request { ..usual, seats: 3 },
   )
 
