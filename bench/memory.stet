@@ -29,7 +29,7 @@ fn main() -> u8 {
       }
 
       Console.print("{size}, patient at {patient_at}: {pairs} pairs within {mebibytes} MiB")
-      if pairs != expected { status = 1 }
+      if pairs != expected or pairs != pairing.feasible_pairs(service, requests).size { status = 1 }
     }
   }
 
