@@ -107,35 +107,43 @@ A handful of requests takes 1 to 3 µs. A batch that's over 1,333 blocks across,
 about 36,000 blocks' driving time, needs 32-bit lanes instead of 16, and takes two or three times as
 long. A few requests that are far from the rest, in place or time, can make it ten times.
 
-If the bounds rule out little, the time grows with the square of the batch. That happens when a crowd
-all ask for the very same ride, at different times: `plan` takes 0.4 s for 20,000, and 7 s for 100,000.
+Long windows that overlap, as when they all close together, take up to about twice as long as if they were
+all the same.
+
+If the bounds rule out little, the time grows with the square of the batch. These kinds are slow, for
+100,000 requests on 4 cores:
+
+| The batch | `plan` |
+|-|-|
+| A crowd asks for the very same ride, at different times, with windows that hardly overlap | up to 1.4 s |
+| Most windows last minutes and the rest many hours, and all the rides are along one road | 0.3 to 0.7 s, or 1.2 s if they're the very same ride |
 
 `plan`'s memory is in proportion to the requests, even if every pair is feasible. `feasible_pairs` needs
 32 bytes for each pair and up to 200 for each request, in any order, and returns a list of 24 bytes a pair.
 
 To measure a large city's load: `stet build bench/dispatch.stet -o tmp/dispatch && tmp/dispatch`. For
-other sizes: `stet build bench/main.stet -o tmp/bench && tmp/bench 1000 10000`.
+other sizes: `stet build bench/main.stet -o tmp/bench && tmp/bench 1000 10000`. For long windows:
+[test/windows.sh](test/windows.sh).
 
 ### Dispatching
-The gaps in the cars' days are filed by their length and their time. A trip is tried with SIMD against
-those that are long enough and open at about the right time. That's done on one core. These times are
-for 100,000 requests and 2,000 cars, and include the plan.
+The gaps in the cars' days are filed on shelves, by their length, their time and the places at their ends. A trip
+is tried with SIMD against an outline of each shelf, and then against the gaps on the shelves that those
+don't rule out. That's done on one core. These times are for 100,000 requests and 2,000 cars, and include the plan.
 
 | The day | `dispatch` |
 |-|-|
-| An ordinary one, with too few cars or too many, shifts, a depot, or windows of any length | 0.2 to 0.6 s |
-| Cars are so small that every pair is split | 0.7 s |
-| As above, and most windows also last all day | 1.4 s |
-| Every window lasts all day, and rides are no longer than the drives between them | 1.3 to 2 s |
+| An ordinary one, with too few cars or too many, shifts, a depot, or windows of any length | 0.1 to 0.3 s |
+| Windows last all day, and rides go to or from a station, or on shuttle lines, in any order | 0.1 to 0.4 s |
+| Cars are so small that every pair is split | 0.2 to 0.6 s |
+| Windows last all day, and 50,000 short rides are listed after 50,000 long ones that pass them | 0.9 s |
+| A crowd asks for the very same ride, of no length | 16 s |
 
-The time grows with the requests times the cars that are free, and in the last two rows with the square
-of the requests. It's also quadratic if one car gets tens of thousands of trips out of order: 15 s for
-100,000. `outcome_for` looks through the fleet for an unserved request's reason, which takes up to 4 µs.
+The last row is quadratic, as is any day on which one car gets tens of thousands of trips out of order. Other
+days grow somewhat faster than their requests: a million rides to a station take 5 s. A fleet of tens of
+thousands of cars may be slow too. `outcome_for` looks through the fleet for an unserved request's reason,
+which takes up to 4 µs.
 
-Some days with all-day windows take 4 to 10 s, as when everyone rides alone to one station
-([REVIEWS.md](REVIEWS.md)).
-
-To measure these: `stet build bench/fleet.stet -o tmp/fleet && tmp/fleet`.
+To measure these: `stet build bench/fleet.stet -o tmp/fleet && tmp/fleet`, and [test/all_day.sh](test/all_day.sh).
 
 ## What's proved
 These hold for every batch, on every call that returns. The claims are in [pairing.stet](pairing.stet),
@@ -239,8 +247,12 @@ three minutes the first time.
   is run by hand).
 - `feasible_pairs` keeps within the memory that's stated above, on batches of 2,400 with a few patient requests
   anywhere in them, and lists the pairs of 150,001 within 48 MiB ([test/memory.sh](test/memory.sh)).
+- Days with all-day windows are dispatched within five times as long as one whose rides go all over town, on
+  16 days of stations, shuttle lines and districts ([test/all_day.sh](test/all_day.sh)). Batches with long,
+  overlapping windows are planned within five times as long as with windows of the whole week, on 14 of them
+  ([test/windows.sh](test/windows.sh)).
 - A search passes over the blocks that seats, windows or detour limits rule out.
 - The words in which a verdict or a reason is printed, and which number `InvalidRequest`, `InvalidService`
   or `InvalidCar` blames.
 
-Speed, and the other calls' memory, are only measured, by hand.
+Otherwise, speed and memory are only measured, by hand.
