@@ -119,7 +119,7 @@ If the bounds rule out little, the time grows with the square of the batch. Thes
 | Most windows last minutes and the rest many hours, and all the rides are along one road | 0.3 to 0.7 s, or 1.2 s if they're the very same ride |
 
 `plan`'s memory is in proportion to the requests, even if every pair is feasible. `feasible_pairs` needs
-32 bytes for each pair and up to 200 for each request, in any order, and returns a list of 24 bytes a pair.
+32 bytes for each pair and up to about 200 for each request, in any order, and returns a list of 24 bytes a pair.
 
 To measure a large city's load: `stet build bench/dispatch.stet -o tmp/dispatch && tmp/dispatch`. For
 other sizes: `stet build bench/main.stet -o tmp/bench && tmp/bench 1000 10000`. For long windows:

@@ -48,6 +48,7 @@ fn pairs_in<N: Width>(wave: Wave, frame: Frame, requests: [Request]) -> List<Pai
 
   var jobs = List<Job>(), start = 0
   while start < requests.size {
+    // The jobs so far have the row of every request before `start`.
     invariant 0 <= start <= requests.size and are_jobs(frame.service, requests, jobs, 0, start)
 
     // A row has no use for earlier requests, so the tree is remade once half of them are behind.

@@ -169,10 +169,6 @@ pub simd fn Outlines.joined(self) -> Outline {
 
   var all = blank
   for number, block in @blocks {
-    invariant every at in 0..number * per_block, gap: Gap {
-      if @covers(at, gap) { all.covers(gap) }
-    }
-
     for k in 0..per_block {
       invariant every at in 0..number * per_block + k, gap: Gap {
         if @covers(at, gap) { all.covers(gap) }

@@ -219,21 +219,6 @@ spec fn are_slots<N: Width>(
     and every at, slot in slots { slot < all.size and start + all.index_of(slot) == first + at }
 }
 
-proof fn joins_lists(
-  service: Service,
-  requests: [Request],
-  one: [Pair],
-  other: [Pair],
-  from: Int,
-  middle: Int,
-  to: Int,
-) {
-  require from <= middle <= to
-  require promises.lists_pairs(service, requests, one, from, middle),
-    promises.lists_pairs(service, requests, other, middle, to)
-  claim promises.lists_pairs(service, requests, one + other, from, to)
-}
-
 proof fn lists_a_row<N: Width>(
   service: Service,
   requests: [Request],
@@ -318,7 +303,6 @@ proof fn does_a_wave<N: Width>(
     last = jobs.size - 1
     (from, to) = (last * per_job, min(jobs.size * per_job, slots.size))
     does_a_wave(service, requests, start, all, slots, per_job, jobs[..last])
-    prove job.has_share(all, start, slots, last, per_job)
     prove every pairs: List<Pair> {
       if are_written(service, start, job.rows, job.found, pairs) {
         promises.lists_pairs(service, requests, pairs, start + from, start + to)
@@ -336,8 +320,6 @@ proof fn does_a_wave<N: Width>(
         pairs,
       )
     }
-
-    prove job.would_list(service, requests, start + from)
   }
 }
 
@@ -376,12 +358,9 @@ proof fn lists_jobs(
     )
 
   if count > 0 {
-    (at, end) = (found_by(jobs[..count - 1]), found_by(jobs[..count]))
-    (first, next) = (rows_in(jobs[..count - 1]), rows_in(jobs[..count]))
+    first = rows_in(jobs[..count - 1])
     lists_jobs(service, requests, jobs, to, pairs, count - 1)
     prove has_written(service, jobs, count - 1, pairs)
     unfold jobs[count - 1].would_list(service, requests, first)
-    prove promises.lists_pairs(service, requests, pairs[at..end], first, next)
-    joins_lists(service, requests, pairs[..at], pairs[at..end], 0, first, next)
   }
 }
