@@ -1,12 +1,6 @@
 import ./lanes { Frame }
 import ./request { Request }
-import ./samples { World, along, town }
-
-fn block_of<N: Width>(frame: Frame, requests: [Request]) -> Block<N> {
-  var block = Block<N>.blank()
-  block.fill(frame, requests, List.filled_by(requests.size, index => u32(index)))
-  block
-}
+import ./samples { World, along, block_of, town }
 
 // Small sets have tight bounds, so these are a lone request, a pair, and then the two together.
 fn expect_sound<N: Width>(frame: Frame, requests: [Request]) {

@@ -15,7 +15,7 @@ test "the pairs are those that sorting by saving gives" (world: World, size: u8,
   expect optional(partners(service, requests)) == plain.partners(service, requests)
 }
 
-test "they're also the same in a batch of many blocks" {
+test "the pairs are those that sorting gives, in a batch of many blocks" {
   (service, requests) = samples.batch(each(World.all), 150, 7)
   chosen = optional(partners(service, requests))
   expect chosen == plain.partners(service, requests)
@@ -37,13 +37,18 @@ test "a chain can run through the whole batch" {
   expect optional(partners(town, requests)) == List<Size?>.filled_by(40, i => i ^ 1)
 }
 
-test "workers that search at the same time agree" (world: World, seed: u32, workers: u8, turn: u8) {
+test "workers that search at the same time choose the pairs that sorting gives" (
+  world: World,
+  seed: u32,
+  workers: u8,
+  turn: u8,
+) {
   (service, requests) = samples.batch(world, 70, seed)
   team = Team { workers: 1 + workers % 5, turn: 1 + turn % 9 }
   expect optional(partners_by(team, service, requests)) == plain.partners(service, requests)
 }
 
-test "so do workers that all want the same partner" {
+test "workers that all want the same partner still give ties to the earliest requests" {
   team = Team { workers: 4, turn: each(1, 2, 3, 50) }
   expect optional(partners_by(team, town, List.filled(100, along(0, 9))))
     == List<Size?>.filled_by(100, i => i ^ 1)
@@ -51,7 +56,7 @@ test "so do workers that all want the same partner" {
 
 // Past 1,024 requests there are several groups and workers, and past 2,048 a rank stands for
 // several requests. Short turns have workers take over each other's shares.
-test "they're the same in a batch of several groups, for any team" {
+test "any team chooses the pairs that sorting gives, in a batch of several groups" {
   set_time_limit(120s)
   (service, requests) = samples.batch(each(World.all), 2100, 7)
   expected = plain.partners(service, requests)
@@ -75,12 +80,17 @@ fn expect_plain_in_each_town(team: Team, count: Size, size: Size, seed: u32) {
   }
 }
 
-test "and in generated batches of that size" (seed: u32, towns: u8, workers: u8, turn: u8) {
+test "each town's pairs are those that sorting gives, in a batch of several groups" (
+  seed: u32,
+  towns: u8,
+  workers: u8,
+  turn: u8,
+) {
   team = Team { workers: 1 + workers % 5, turn: 1 + turn % 40 }
   expect_plain_in_each_town(team, 90 + towns % 120, 12, seed)
 }
 
-test "and in one of more than 32 groups" {
+test "each town's pairs are those that sorting gives, in a batch of more than 32 groups" {
   set_time_limit(120s)
   expect_plain_in_each_town(Team { workers: 4, turn: 128 }, 1101, 31, 7)
 }

@@ -7,7 +7,7 @@ test "the feasible pairs are those of the plain check" (world: World, size: u8, 
   expect feasible_pairs(service, requests) == plain.feasible_pairs(service, requests)
 }
 
-test "each world has pairs of both kinds, and the search tells them apart" {
+test "each world has feasible and infeasible pairs, and the search tells them apart" {
   (service, requests) = samples.batch(each(World.all), 70, u32(each(0..4)))
   found = feasible_pairs(service, requests)
   expect found == plain.feasible_pairs(service, requests)
@@ -23,14 +23,19 @@ test "no pair is lost or made up at the edge of a block" {
     == size * (size - 1) / 2
 }
 
-test "they're the same in waves of any size" (world: World, seed: u32, jobs: u8, rows: u8) {
+test "the feasible pairs are those of the plain check, in waves of any size" (
+  world: World,
+  seed: u32,
+  jobs: u8,
+  rows: u8,
+) {
   (service, requests) = samples.batch(world, 70, seed)
   wave = Wave { jobs: 1 + jobs % 4, rows_per_job: 1 + rows % 9 }
   expect pairs_by(wave, service, requests) == plain.feasible_pairs(service, requests)
 }
 
 // Past 2,048 requests there are several waves, each with its own tree.
-test "they're the same in a batch of several groups" {
+test "the feasible pairs are those of the plain check, in a batch of several groups" {
   set_time_limit(120s)
   (service, requests) = samples.batch(each(World.all), 2100, 7)
   expect feasible_pairs(service, requests) == plain.feasible_pairs(service, requests)
@@ -48,11 +53,14 @@ fn expect_plain_in_each_town(count: Size, size: Size, seed: u32) {
   expect feasible_pairs(service, requests) == expected.sorted_by(found => (found.a, found.b))
 }
 
-test "and in generated batches of that size" (seed: u32, towns: u8) {
+test "each town's feasible pairs are the plain check's, in a batch of several groups" (
+  seed: u32,
+  towns: u8,
+) {
   expect_plain_in_each_town(90 + towns % 120, 12, seed)
 }
 
-test "and in one of more than 32 groups" {
+test "each town's feasible pairs are the plain check's, in a batch of more than 32 groups" {
   set_time_limit(120s)
   expect_plain_in_each_town(1101, 31, 7)
 }

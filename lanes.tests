@@ -1,11 +1,9 @@
 import random
 import ./plain
-import ./samples { World, along, town }
+import ./samples { World, along, block_of, town }
 
 fn expect_plain_savings<N: Width>(service: Service, requests: [Request]) {
-  frame = Frame.new(service, requests)
-  var block = Block<N>.blank()
-  block.fill(frame, requests, List.filled_by(requests.size, index => u32(index)))
+  block = block_of<N>(Frame.new(service, requests), requests)
   for a in 0..requests.size {
     one = block.get(a)
     saved = block.savings(one, N.from_large(N.large(service.seats)) - one.seats)

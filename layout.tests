@@ -9,7 +9,7 @@ test "each request gets one slot" (world: World, size: u8, seed: u32) {
     == positions(requests.size)
 }
 
-test "so it does in a batch of several groups" {
+test "each request gets one slot in a batch of several groups" {
   (service, requests) = samples.batch(each(World.all), 2100, 1)
   expect arrange(Frame.new(service, requests), requests, for_choosing).sorted() == positions(2100)
 }
@@ -21,7 +21,7 @@ test "similar requests share a block" {
   }
 }
 
-test "so do those that differ in any one way that decides a pair" {
+test "requests that differ in any one way that decides a pair don't share a block" {
   usual = along(0, 9)
   other = each(
     along(50, 9),

@@ -18,7 +18,7 @@ test "a gap is ruled out if the car would be late for its next trip" {
   expect first_hope(outlines, 20, 30) is none
 }
 
-test "so is the outline of many, however their times differ" {
+test "an outline of many gaps is ruled out if each car would be late, however their times differ" {
   var each_one = Outlines.new(), together = Outlines.new()
   for at in 0..40 {
     each_one.set(at, Outline.of(drive(20, at % 3, opens: 100 * at)))

@@ -1,4 +1,4 @@
-const town = Service { seats: 4, seconds_per_block: 10, base_cents: 0, cents_per_block: 0 }
+import ./samples { town }
 
 test "each order visits the stops that its name spells" {
   a = Request.new((0, 0), (10, 0), window: (0, 999), max_detour: 999)

@@ -1,6 +1,7 @@
 // Made-up batches of requests, and fleets, for the tests.
 
 import random
+import ./lanes { Block, Frame, Width }
 import ./request { Car, Point, Request, Service }
 
 pub const town = Service { seats: 4, seconds_per_block: 10, base_cents: 200, cents_per_block: 50 }
@@ -51,6 +52,13 @@ pub fn towns(count: Size, size: Size, seed: u32) -> (Service, List<Request>) {
 
 pub fn one_town(requests: [Request], count: Size, which: Size) -> List<Request> {
   List.filled_by(requests.size / count, at => requests[at * count + which])
+}
+
+// A block with a lane for each request, in order.
+pub fn block_of<N: Width>(frame: Frame, requests: [Request]) -> Block<N> {
+  var block = Block<N>.blank()
+  block.fill(frame, requests, List.filled_by(requests.size, index => u32(index)))
+  block
 }
 
 // Half of the cars have shifts that end as late as they can.

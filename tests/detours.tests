@@ -1,13 +1,10 @@
 // Fares that make up for a detour, worked out by hand, as a user of the package sees them.
 
-import pairing { Car, Request, Service, Trip }
+import pairing { Request, Service, Trip }
+import ./helpers { ask, car }
 
 fn priced(cents_per_detour_minute: Int) -> Service {
   Service.new(4, 10, 100, 10, cents_per_detour_minute) catch e { panic("{e}") }
-}
-
-fn ask(from: (Int, Int), to: (Int, Int), window: (Int, Int) = (0, 100)) -> Request {
-  Request.new(from, to, window, max_detour: 300) catch e { panic("{e}") }
 }
 
 const a = ask((0, 0), (20, 0))
@@ -62,14 +59,14 @@ test "making up for a detour never costs the other passenger more than riding al
 }
 
 test "a trip that's put off for a late car keeps its shares" {
-  done = pairing.dispatch(priced(30), [a, b], [Car.new((0, -4), (0, 10_000), seats: 4)])
+  done = pairing.dispatch(priced(30), [a, b], [car((0, -4))])
   :shared(trip) = done.days[0][0].trip else panic("the car seats both")
   expect trip.stops[0].time == done.plan.shared[0].stops[0].time + 40
   expect fares_of(trip) == (360, 163, 197)
 }
 
 test "a pair that's split pays the solo fares" {
-  fleet = [Car.new((0, 0), (0, 10_000), seats: 1), Car.new((2, 3), (0, 10_000), seats: 1)]
+  fleet = [car((0, 0), seats: 1), car((2, 3), seats: 1)]
   done = pairing.dispatch(priced(30), [a, b], fleet)
   expect done.split.size == 1
   (index, cents) = each((0, 300), (1, 260))

@@ -1,16 +1,7 @@
 // Small dispatches that were worked out by hand, as a user of the package sees them.
 
-import pairing { Booking, Car, Dispatch, Pair, Reason, Request, Service, Stop }
-
-const service = Service { seats: 4, seconds_per_block: 10, base_cents: 100, cents_per_block: 10 }
-
-fn ask(from: (Int, Int), to: (Int, Int), window: (Int, Int) = (0, 100), seats: Int = 1) -> Request {
-  Request.new(from, to, window, max_detour: 300, seats: seats) catch e { panic("{e}") }
-}
-
-fn car(place: (Int, Int), shift: (Int, Int) = (0, 10_000), seats: Int = 4) -> Car {
-  Car.new(place, shift, seats) catch e { panic("{e}") }
-}
+import pairing { Booking, Car, Dispatch, Pair, Reason, Request, Service }
+import ./helpers { ask, car, service, spell_stops }
 
 const a = ask((0, 0), (10, 0))
 const b = ask((2, 0), (12, 0))
@@ -19,7 +10,7 @@ fn dispatch(requests: [Request], fleet: [Car]) -> Dispatch {
   pairing.dispatch(service, requests, fleet)
 }
 
-// Spells out each car's day. Requests are lettered from A, with a + for a pickup.
+// Spells out each car's day.
 fn days(done: Dispatch) -> List<Text> { done.days.map(day => day.map(spell).join("; ")) }
 
 fn spell(booking: Booking) -> Text {
@@ -27,15 +18,6 @@ fn spell(booking: Booking) -> Text {
     :shared(both) => "{spell_stops(both.stops)}, {both.a.cents}c and {both.b.cents}c"
     :solo(alone) => "{spell_stops(alone.stops)}, {alone.fare_cents}c"
   }
-}
-
-fn spell_stops(stops: [Stop]) -> Text {
-  stops
-    .map(stop => {
-      sign = if stop.action is :pickup { "+" } else { "-" }
-      "{sign}{Char(u8('A' + stop.request))}@{stop.time}"
-    })
-    .join(" ")
 }
 
 test "a shared trip is put off until its car can get there" {
