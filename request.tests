@@ -25,6 +25,19 @@ test "a number that's out of range is refused by name" {
   expect Request.new((0, 0), (0, 0), (0, 0), 0, seats: 0) fails :seats
 }
 
+test "each bad part of a request has its words" {
+  (pickup, dropoff, window, max_detour, seats, words) = each(
+    ((30_001, 0), (0, 0), (0, 100), 300, 1, "the pickup is off the grid"),
+    ((0, 0), (0, 30_001), (0, 100), 300, 1, "the drop-off is off the grid"),
+    ((0, 0), (0, 0), (0, 100), 300, 0, "the number of seats is out of range"),
+    ((0, 0), (0, 0), (2, 1), 300, 1, "the pickup window is out of range, or ends before it starts"),
+    ((0, 0), (0, 0), (0, 100), -1, 1, "the detour limit is out of range"),
+  )
+
+  expect Request.new(pickup, dropoff, window, max_detour, seats) fails problem
+    and "{problem}" == words
+}
+
 test "packing a request loses nothing" (asked: Request) {
   expect Packed.new(asked).unpacked() == asked
 }

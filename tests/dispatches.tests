@@ -123,3 +123,32 @@ test "a van doesn't make two parties share, and the reason names the service's s
   expect days(pairing.dispatch(Service { ..tariff, seats: 6 }, parties, [van]))
     == ["0 s empty, +A@0 +B@0 -A@200 -B@200, 350c and 350c"]
 }
+
+test "a pair is split even if picking up the other passenger first would fit" {
+  done = dispatch([ask((0, 0), (20, 0)), ask((2, 0), (22, 0))], [car((10, 0))])
+  expect days(done) == ["100 s empty, +A@100 -A@300, 300c"]
+  expect done.split.size == 1 and done.outcome_for(1) is :unserved(:busy)
+}
+
+test "a trip on which a passenger waits in the car can't be put off at all" {
+  requests = [ask((0, 0), (10, 0), (0, 20)), ask((0, 0), (10, 0), (120, 200))]
+  expect days(dispatch(requests, [car((0, 2))]))
+    == ["20 s empty, +A@20 +B@120 -A@220 -B@220, 100c and 100c"]
+
+  done = dispatch(requests, [car((0, 3))])
+  expect days(done) == ["30 s empty, +B@120 -B@220, 200c"]
+  expect done.split.size == 1 and done.outcome_for(0) is :unserved(:out_of_reach)
+}
+
+test "of a split pair, the passenger whose window opens first is placed first" {
+  done = dispatch([ask((2, 0), (12, 0), (10, 100)), ask((0, 0), (10, 0))], [car((2, 0), seats: 1)])
+  expect days(done) == ["20 s empty, +B@20 -B@120, 200c"]
+  expect done.split.size == 1 and done.outcome_for(0) is :unserved(:busy)
+}
+
+test "a party that's too large for the plan is placed in the first round" {
+  requests = [Request { ..a, seats: 6 }, ask((0, 0), (0, 5), (10, 100))]
+  done = dispatch(requests, [car((0, 0), seats: 6)])
+  expect days(done) == ["0 s empty, +A@0 -A@100, 200c"]
+  expect done.plan.too_large == [0] and done.outcome_for(1) is :unserved(:busy)
+}
