@@ -123,7 +123,7 @@ If the bounds rule out little, the time grows with the square of the batch. Thes
 
 To measure a large city's load: `stet build bench/dispatch.stet -o tmp/dispatch && tmp/dispatch`. For
 other sizes: `stet build bench/main.stet -o tmp/bench && tmp/bench 1000 10000`. For long windows:
-[test/windows.sh](test/windows.sh).
+[test/plan_speed.sh](test/plan_speed.sh).
 
 ### Dispatching
 The gaps in the cars' days are filed on shelves, by their length, their time and the places at their ends. A trip
@@ -143,7 +143,7 @@ days grow somewhat faster than their requests: a million rides to a station take
 thousands of cars may be slow too. `outcome_for` looks through the fleet for an unserved request's reason,
 which takes up to 4 µs.
 
-To measure these: `stet build bench/fleet.stet -o tmp/fleet && tmp/fleet`, and [test/all_day.sh](test/all_day.sh).
+To measure these: `stet build checks/dispatch_answers.stet -o tmp/fleet && tmp/fleet`, and [test/dispatch_speed.sh](test/dispatch_speed.sh).
 
 ## What's proved
 These hold for every batch, on every call that returns. The claims are in [pairing.stet](pairing.stet),
@@ -234,11 +234,11 @@ three minutes the first time.
   on batches of up to 34,131 that are made of separate towns. A batch of 2^32 requests or more panics.
 - The built program, on real threads and with and without AVX-512, agrees with `explain` on every pair
   of 64 batches of up to 4,097 requests, and on a sample of the pairs in batches of 40,000 and 66,000
-  ([crosscheck/](crosscheck/main.stet)).
+  ([test/search_answers.sh](test/search_answers.sh)).
 - `dispatch` returns at all, and places trips in the right order. Tests compare it with the plain version
   in [plain_dispatch.tests](plain_dispatch.tests), on up to 47 requests and 8 cars. The built program, with
   and without AVX-512, gives the answers that trying every gap gave on 14 days of 100,000 requests and
-  2,000 cars ([test/fleet.sh](test/fleet.sh)). A fleet of more than 2^32 cars panics.
+  2,000 cars ([test/dispatch_answers.sh](test/dispatch_answers.sh)). A fleet of more than 2^32 cars panics.
 - The price of a detour changes nothing but shares in a whole plan or dispatch. Tests compare both with and
   without it, on up to 47 requests and 8 cars. The 14 days above have a price, and their expected cars and
   start times came from a build that had none.
@@ -246,11 +246,11 @@ three minutes the first time.
   and can prove its own claims about each call ([slow/importer_claims.sh](slow/importer_claims.sh), which
   is run by hand).
 - `feasible_pairs` keeps within the memory that's stated above, on batches of 2,400 with a few patient requests
-  anywhere in them, and lists the pairs of 150,001 within 48 MiB ([test/memory.sh](test/memory.sh)).
+  anywhere in them, and lists the pairs of 150,001 within 48 MiB ([test/pairs_memory.sh](test/pairs_memory.sh)).
 - Days with all-day windows are dispatched within five times as long as one whose rides go all over town, on
-  16 days of stations, shuttle lines and districts ([test/all_day.sh](test/all_day.sh)). Batches with long,
+  16 days of stations, shuttle lines and districts ([test/dispatch_speed.sh](test/dispatch_speed.sh)). Batches with long,
   overlapping windows are planned within five times as long as with windows of the whole week, on 14 of them
-  ([test/windows.sh](test/windows.sh)).
+  ([test/plan_speed.sh](test/plan_speed.sh)).
 - A search passes over the blocks that seats, windows or detour limits rule out.
 - The words in which a verdict or a reason is printed, and which number `InvalidRequest`, `InvalidService`
   or `InvalidCar` blames.

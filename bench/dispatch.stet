@@ -3,6 +3,7 @@
 
 import pairing { Plan, Request, Service }
 import random
+import /support/digest { mixed }
 
 const service = Service { seats: 4, seconds_per_block: 20, base_cents: 250, cents_per_block: 45 }
 const side = 200
@@ -59,8 +60,6 @@ type Tally {
   pairs: Int = 0,
   digest: Int = 0,
 }
-
-fn mixed(digest: Int, n: Int) -> Int { digest *% 1_000_003 +% n }
 
 // Looks up each request's trip, and asks why it isn't with some other request.
 fn ask_about_each(plan: Plan, size: Size) -> Int {

@@ -3,6 +3,6 @@
 # answers came from a build that always laid a batch out by time. One core gives steadier times.
 set -e
 mkdir -p tmp
-stet build bench/windows.stet -o tmp/windows
-STET_CORES=1 tmp/windows >tmp/windows.out
-diff test/windows.expected tmp/windows.out
+stet build checks/plan_speed.stet -o tmp/plan_speed
+STET_CORES=1 tmp/plan_speed >tmp/plan_speed.out
+diff test/plan_speed.expected tmp/plan_speed.out

@@ -3,6 +3,6 @@
 # expected answers came from a build that had no outlines of shelves. One core gives steadier times.
 set -e
 mkdir -p tmp
-stet build bench/all_day.stet -o tmp/all-day
-STET_CORES=1 tmp/all-day >tmp/all-day.out
-diff test/all_day.expected tmp/all-day.out
+stet build checks/dispatch_speed.stet -o tmp/dispatch_speed
+STET_CORES=1 tmp/dispatch_speed >tmp/dispatch_speed.out
+diff test/dispatch_speed.expected tmp/dispatch_speed.out

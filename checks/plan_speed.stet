@@ -1,9 +1,10 @@
-// Times planning 100,000 requests whose windows differ, but overlap. It exits with 1 if a batch
-// takes over five times as long as with windows of the whole week. Each digest covers the answers,
-// so that two builds can be compared.
+// Checks that 100,000 requests are planned quickly when their windows differ, but overlap. It exits
+// with 1 if a batch takes over five times as long as with windows of the whole week. It also prints
+// a digest of each batch's answers.
 
 import pairing { Plan, Request, Service }
-import ./by_turns
+import /support/by_turns
+import /support/digest { mixed }
 
 const size = 100_000
 const day = 86_400
@@ -25,8 +26,7 @@ fn Rides.request(self, i: Int, window: (Int, Int)) -> Request {
 fn digest_of(made: Plan) -> Int {
   var digest = 0
   for trip in made.shared {
-    digest =
-      digest *% 1_000_003 +% (trip.a.request + size * (trip.b.request + size * trip.stops[0].time))
+    digest = mixed(digest, trip.a.request + size * (trip.b.request + size * trip.stops[0].time))
   }
 
   digest

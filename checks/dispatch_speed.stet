@@ -1,10 +1,11 @@
-// Times dispatching 100,000 requests to 2,000 cars when every window lasts all day. It exits with 1
-// if a day takes over five times as long as one whose rides go all over town. Each digest covers
-// the answers, so that two builds can be compared.
+// Checks that 100,000 requests are dispatched quickly when every window lasts all day. It exits
+// with 1 if a day takes over five times as long as one whose rides go all over town. It also prints
+// a digest of each day's answers.
 
 import pairing { Car, Dispatch, Request, Service }
 import random
-import ./by_turns
+import /support/by_turns
+import /support/digest { mixed }
 
 const service = Service {
   seats: 4,
@@ -75,7 +76,7 @@ fn digest_of(done: Dispatch) -> Int {
   for number, day in done.days {
     for booking in day {
       start = booking.trip.first_stop()
-      digest = digest *% 1_000_003 +% (number + 2000 * (start.request + size * start.time))
+      digest = mixed(digest, number + 2000 * (start.request + size * start.time))
     }
   }
 

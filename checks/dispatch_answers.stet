@@ -3,6 +3,7 @@
 
 import pairing { Car, Dispatch, Request, Service }
 import random
+import /support/digest { mixed }
 
 const midnight = 1_799_366_400
 const hour = 3600
@@ -91,11 +92,11 @@ fn Day.fleet(self, edit rng: random.Rng) -> List<Car> {
 fn digest_of(done: Dispatch, size: Size) -> Int {
   var digest = 0
   for index in 0..size {
-    digest = digest *% 1_000_003 +% match done.outcome_for(index) {
+    digest = mixed(digest, match done.outcome_for(index) {
       :served(seat) =>
         seat.car + 2000 * (seat.booking.trip.first_stop().time + 7 * seat.booking.empty_seconds)
       :unserved(reason) => Int(reason)
-    }
+    })
   }
 
   digest
