@@ -121,8 +121,8 @@ If the bounds rule out little, the time grows with the square of the batch. Thes
 `plan`'s memory is in proportion to the requests, even if every pair is feasible. `feasible_pairs` needs
 32 bytes for each pair and up to about 200 for each request, in any order, and returns a list of 24 bytes a pair.
 
-To measure a large city's load: `stet build bench/dispatch.stet -o tmp/dispatch && tmp/dispatch`. For
-other sizes: `stet build bench/main.stet -o tmp/bench && tmp/bench 1000 10000`. For long windows:
+To measure a large city's load: `stet build bench/plan.stet -o tmp/plan && tmp/plan`. For
+other sizes: `tmp/plan 1000 10000`. For long windows:
 [test/plan_speed.sh](test/plan_speed.sh).
 
 ### Dispatching

@@ -22,7 +22,7 @@ fn ask(opens: Int) -> Request {
   Request.new((0, 0), (12, 8), window: (opens, 300), max_detour: 240)
 }
 
-fn dispatch(service: Service, requests: [Request]) -> Plan {
+fn plan_batch(service: Service, requests: [Request]) -> Plan {
   claim every trip in result.shared {
     trip.a.cents + trip.b.cents == trip.fare_cents
       and trip.a.cents <= trip.a.solo_cents
@@ -96,7 +96,7 @@ fn is_served(done: Dispatch, index: Size) -> Bool {
 fn main() {
   service = Service { seats: 4, seconds_per_block: 30, base_cents: 250, cents_per_block: 45 }
   requests = [ask(0), ask(10), ask(20)]
-  plan = dispatch(service, requests)
+  plan = plan_batch(service, requests)
   Console.print("{is_riding(plan, 0)} {lost_by(plan, 0, 2)} {choices(service, requests).size}")
   Console.print("{plan_unpriced(service, requests).shared.size}")
   Console.print("{is_served(give_cars(service, requests, [van(0)]), 0)}")

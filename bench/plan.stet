@@ -1,5 +1,6 @@
-// Times a large city's dispatching, which is the load that the package is tuned on. The digest
-// covers the answers, so that two builds can be compared.
+// Times planning a large city's batches, asking about the plans, and listing pairs. That's the load
+// that the pair search is tuned on. Give it numbers of requests to try batches of other sizes. Each
+// digest covers the answers, so that two builds can be compared.
 
 import pairing { Plan, Request, Service }
 import random
@@ -81,7 +82,7 @@ fn ask_about_each(plan: Plan, size: Size) -> Int {
   digest
 }
 
-fn Tally.dispatch(edit self, requests: [Request]) {
+fn Tally.plan(edit self, requests: [Request]) {
   start = Clock.monotonic()
   plan = pairing.plan(service, requests)
   planned = Clock.monotonic()
@@ -107,18 +108,33 @@ fn Tally.report(self, name: Str) -> Duration {
   @planning + @asking + @listing
 }
 
-fn main() {
+// The times are totals: for 20 rush hours, of which 2 are listed, for 2 crowds, and for 1 day.
+fn time_loads(size: Size, day_size: Size) {
   var rush = Tally {}, crowd = Tally {}, day = Tally {}
   for seed in 0..20 {
-    requests = batch(seed, 20_000, midnight + 8 * hour, 15 * 60)
-    rush.dispatch(requests)
+    requests = batch(seed, size, midnight + 8 * hour, 15 * 60)
+    rush.plan(requests)
     if seed % 10 == 0 { rush.list_pairs(requests) }
   }
 
   for seed in 20..22 {
-    crowd.dispatch(batch(seed, 20_000, midnight + 22 * hour, 20 * 60, stadium))
+    crowd.plan(batch(seed, size, midnight + 22 * hour, 20 * 60, stadium))
   }
 
-  day.dispatch(batch(22, 100_000, midnight, 24 * hour))
+  day.plan(batch(22, day_size, midnight, 24 * hour))
   Log.line("in all {rush.report("rush hour") + crowd.report("stadium") + day.report("day")}")
+}
+
+fn main() -> u8 {
+  if Env.args().is_empty() { time_loads(20_000, day_size: 100_000) }
+  for argument in Env.args() {
+    if argument.to_int() is some(size) and size >= 2 {
+      time_loads(size, day_size: size)
+    } else {
+      Log.line("each argument has to be a number of requests, and at least 2")
+      return 2
+    }
+  }
+
+  0
 }
