@@ -143,7 +143,7 @@ days grow somewhat faster than their requests: a million rides to a station take
 thousands of cars may be slow too. `outcome_for` looks through the fleet for an unserved request's reason,
 which takes up to 4 µs.
 
-To measure these: `stet build checks/dispatch_answers.stet -o tmp/fleet && tmp/fleet`, and [test/dispatch_speed.sh](test/dispatch_speed.sh).
+To measure these: `stet build bench/dispatch.stet -o tmp/dispatch && tmp/dispatch`, and [test/dispatch_speed.sh](test/dispatch_speed.sh).
 
 ## What's proved
 These hold for every batch, on every call that returns. The claims are in [pairing.stet](pairing.stet),

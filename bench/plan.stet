@@ -4,12 +4,11 @@
 
 import pairing { Plan, Request, Service }
 import random
+import /support/days { hour, midnight }
 import /support/digest { mixed }
 
 const service = Service { seats: 4, seconds_per_block: 20, base_cents: 250, cents_per_block: 45 }
 const side = 200
-const midnight = 1_799_366_400
-const hour = 3600
 const stadium = (130, 75)
 
 const busy_places = [
