@@ -1,4 +1,11 @@
-test divide {
+import ./samples { town }
+
+fn divide_without_detours(total: Cents, solo_a: Cents, solo_b: Cents) -> (Cents, Cents) {
+  a = Passenger { solo_cents: solo_a, detour: 0 }
+  divide(town, total, a, Passenger { ..a, solo_cents: solo_b })
+}
+
+test divide_without_detours {
   900, 800, 400   => (600, 300)
   1000, 500, 1000 => (333, 667)
   1000, 1000, 500 => (667, 333)
@@ -18,10 +25,14 @@ test "the dearest trip on the grid is divided without overflow" {
 
   fare = solo(service, Request.new((-30_000, -30_000), (30_000, 30_000), (0, 0), 0))
   expect fare == 120_001_000_000_000
-  expect divide(fare, fare, fare) == (60_000_500_000_000, 60_000_500_000_000)
+  expect divide_without_detours(fare, fare, fare) == (60_000_500_000_000, 60_000_500_000_000)
 }
 
 test "the longest detour is priced without overflow" {
   service = Service.new(4, 1, 0, 0, cents_per_detour_minute: 1_000_000_000)
-  expect compensation(service, 100_000_000, 1 << 56, 1 << 56) == 1_666_666_666_666_666
+  delayed = Passenger { solo_cents: 1 << 56, detour: 100_000_000 }
+  direct = Passenger { ..delayed, detour: 0 }
+  (half, owed) = (1 << 55, 1_666_666_666_666_666)
+  expect divide(service, 1 << 56, delayed, direct) == (half - owed, half + owed)
+  expect divide(service, 1 << 56, direct, delayed) == (half + owed, half - owed)
 }

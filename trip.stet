@@ -1,6 +1,6 @@
 // Turns a route into what passengers are offered: an itinerary and a fare.
 
-import ./fare { Cents }
+import ./fare { Cents, Passenger }
 import ./fleet_promises
 import ./pair { Refusal }
 import ./promises
@@ -106,21 +106,15 @@ pub fn shared(service: Service, requests: [Request], a: Size, b: Size) -> Trip f
 
   // The route is shorter than the two solo rides, so it never costs more than they do.
   fare_cents = fare.metered(service, best.blocks)
-  (solo_a, solo_b) = (fare.solo(service, request_a), fare.solo(service, request_b))
-  (cents_a, cents_b) = fare.divide(fare_cents, solo_a, solo_b)
-
-  a_longer_by = route.detour(service, request_a, best.a) - route.detour(service, request_b, best.b)
-  moved_to_b = if a_longer_by >= 0 {
-    fare.compensation(service, a_longer_by, cents_a, solo_b - cents_b)
-  } else {
-    -fare.compensation(service, -a_longer_by, cents_b, solo_a - cents_a)
-  }
+  passenger_a = Passenger.new(service, request_a, best.a)
+  passenger_b = Passenger.new(service, request_b, best.b)
+  (cents_a, cents_b) = fare.divide(service, fare_cents, passenger_a, passenger_b)
 
   Trip {
     stops,
     fare_cents,
-    a: Share { request: a, cents: cents_a - moved_to_b, solo_cents: solo_a },
-    b: Share { request: b, cents: cents_b + moved_to_b, solo_cents: solo_b },
+    a: Share { request: a, cents: cents_a, solo_cents: passenger_a.solo_cents },
+    b: Share { request: b, cents: cents_b, solo_cents: passenger_b.solo_cents },
     seconds_saved,
   }
 }
