@@ -35,6 +35,17 @@ fn describe(breach: Breach) -> Text {
   "in {breach.order.name.upper_ascii()}, {breach.rider.name.upper_ascii()} {problem}"
 }
 
+// A route, and the driving time that it saves over two solo rides.
+pub data Saving { route: Route, seconds: Int }
+
+// Returns a pair's best route and what it saves. A pair that saves no driving is refused.
+pub inline fn best_saving(service: Service, a: Request, b: Request) -> Saving fails Refusal {
+  best = best_route(service, a, b)
+  seconds = seconds_saved(service, a, b, best)
+  if seconds <= 0 { fail :saves_nothing(-seconds) }
+  Saving { route: best, seconds }
+}
+
 // Returns the shortest route that keeps every limit. Of routes that tie, it's the first in Order.
 pub inline fn best_route(service: Service, a: Request, b: Request) -> Route fails Refusal {
   claim if succeeds {

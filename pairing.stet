@@ -255,13 +255,14 @@ pub fn Plan.explain(self, a: Size, b: Size) -> Verdict {
   proof promises.sharing_is_saving(@service, request_a, request_b)
   proof promises.orders_mirror(@service, request_a, request_b)
   proof shares_a_trip(self, a, b)
-  best = pair.best_route(@service, request_a, request_b) catch refusal { return :refused(refusal) }
-  would_save = pair.seconds_saved(@service, request_a, request_b, best)
-  if would_save <= 0 { return :refused(:saves_nothing(-would_save)) }
+  saving = pair.best_saving(@service, request_a, request_b) catch refusal {
+    return :refused(refusal)
+  }
+
   if @trip_of[a] != no_trip and @trip_of[a] == @trip_of[b] { return :paired }
 
   proof has_a_rival(self, min(a, b), max(a, b))
-  :outranked(Outranked { would_save, rival: @best_pair_of(a, b) })
+  :outranked(Outranked { would_save: saving.seconds, rival: @best_pair_of(a, b) })
 }
 
 // Returns whichever of two requests' pairs saves more.
@@ -282,7 +283,7 @@ fn Plan.pair_for(self, index: Size) -> Pair? {
   claim if result is some(found) { @has_pair(index, found) }
 
   offer = try @trip_for(index)
-  Pair { a: offer.a.request, b: offer.b.request, seconds_saved: offer.seconds_saved }
+  trip.pair_of(offer)
 }
 
 // Returns every pair whose limits hold on some route, whether or not it saves driving. Each is

@@ -155,7 +155,7 @@ fn pairs_of(trips: [AnyTrip]) -> List<Pair> {
   var pairs = List<Pair>()
   for planned in trips {
     :shared(both) = planned else continue
-    pairs.push(Pair { a: both.a.request, b: both.b.request, seconds_saved: both.seconds_saved })
+    pairs.push(trip.pair_of(both))
   }
 
   prove every index: Int { pairs.count(pair => pair.a == index) <= riding(trips, index) }

@@ -1,11 +1,12 @@
 // Turns a route into what passengers are offered: an itinerary and a fare.
 
 import ./fare { Cents, Passenger }
+import ./feasible { Pair }
 import ./fleet_promises
-import ./pair { Refusal }
+import ./pair { Refusal, Saving }
 import ./promises
 import ./request { Point, Request, Service }
-import ./route { Ride }
+import ./route { Order, Ride }
 
 pub type Action = pickup | dropoff
 
@@ -22,6 +23,10 @@ pub data Trip {
   a: Share,
   b: Share,
   seconds_saved: Int,
+}
+
+internal fn pair_of(trip: Trip) -> Pair {
+  Pair { a: trip.a.request, b: trip.b.request, seconds_saved: trip.seconds_saved }
 }
 
 // Holds a trip's place in a list until it's made.
@@ -91,18 +96,8 @@ pub fn shared(service: Service, requests: [Request], a: Size, b: Size) -> Trip f
   claim succeeds == promises.could_share(service, requests[a], requests[b])
 
   (request_a, request_b) = (requests[a], requests[b])
-  best = pair.best_route(service, request_a, request_b)
-  seconds_saved = pair.seconds_saved(service, request_a, request_b, best)
-  if seconds_saved <= 0 { fail :saves_nothing(-seconds_saved) }
-
-  [a_in, a_out] = stops_of(a, request_a, best.a)
-  [b_in, b_out] = stops_of(b, request_b, best.b)
-  stops = match best.order {
-    :abab => [a_in, b_in, a_out, b_out]
-    :abba => [a_in, b_in, b_out, a_out]
-    :baab => [b_in, a_in, a_out, b_out]
-    :baba => [b_in, a_in, b_out, a_out]
-  }
+  Saving { route: best, seconds: seconds_saved } = pair.best_saving(service, request_a, request_b)
+  stops = in_order(best.order, stops_of(a, request_a, best.a), stops_of(b, request_b, best.b))
 
   // The route is shorter than the two solo rides, so it never costs more than they do.
   fare_cents = fare.metered(service, best.blocks)
@@ -170,4 +165,15 @@ fn stops_of(index: Size, asked: Request, ride: Ride) -> [Stop; 2] {
     Stop { request: index, action: :pickup, place: asked.pickup, time: ride.pickup_at },
     Stop { request: index, action: :dropoff, place: asked.dropoff, time: ride.dropoff_at },
   ]
+}
+
+// Returns two passengers' stops in the order that they're driven.
+inline fn in_order(order: Order, a: [Stop; 2], b: [Stop; 2]) -> [Stop; 4] {
+  ([a_in, a_out], [b_in, b_out]) = (a, b)
+  match order {
+    :abab => [a_in, b_in, a_out, b_out]
+    :abba => [a_in, b_in, b_out, a_out]
+    :baab => [b_in, a_in, a_out, b_out]
+    :baba => [b_in, a_in, b_out, a_out]
+  }
 }
