@@ -1,17 +1,17 @@
 // The gaps in all the cars' days. Similar gaps share a shelf, and a trip is only tried on the
 // shelves whose outlines don't rule it out. Which shelf a gap is on only affects the speed.
 
+import ./filing { Key, Periods }
 import ./fit { Fit, Gap, Job }
 import ./outline { Outline, Outlines, Probe }
-import ./request { Coordinate, Point, Service }
+import ./request { Service }
 import ./shelf { Shelf }
 
 // The number of gaps at which a shelf is split in two.
 type ShelfSize = Int where it >= 4
 
 pub type Gaps {
-  // The times that divide one period from the next, in order.
-  marks: List<Int>,
+  periods: Periods,
   shelf_size: ShelfSize,
   shelves: List<Shelf>,
   outlines: Outlines,
@@ -33,50 +33,20 @@ internal spec fn Gaps.has(self, gap: Gap) -> Bool {
   any filed in @shelves { filed.gaps.has(gap) }
 }
 
-pub fn Gaps.new(take marks: List<Int>, shelf_size: ShelfSize = 128) -> Gaps {
-  marks.sort()
+pub fn Gaps.new(take periods: Periods, shelf_size: ShelfSize = 128) -> Gaps {
   Gaps {
-    marks,
+    periods,
     shelf_size,
     shelves: [Shelf.new()],
     outlines: Outlines.new(),
-    labels: [Label { first: (0, 0, 0), shelf: 0 }],
+    labels: [Label { first: filing.least_key, shelf: 0 }],
     spare: [],
   }
 }
 
-// Gaps are in order of their rough length and period, then their two places, and then their time
-// and car. A day's last gap leads nowhere, and so is kept apart from those that do.
-type Key = (u64, u64, u64)
-
-fn key_of(marks: [Int], gap: Gap) -> Key {
-  kind = (gap.closes - gap.opens).bit_width() * 2 + Int(gap.to is none)
-  period = marks.partition_point(mark => mark <= gap.opens)
-  (
-    (u64(kind) << 32) | u64(period),
-    interleaved(gap.from, gap.to else gap.from),
-    (u64(gap.opens) << 32) | u64(gap.car),
-  )
-}
-
-// Takes a bit from each coordinate in turn, so drives that are close in order are close at both
-// ends.
-fn interleaved(from: Point, to: Point) -> u64 {
-  (spread(from.x) << 3) | (spread(from.y) << 2) | (spread(to.x) << 1) | spread(to.y)
-}
-
-// Counts a coordinate from the grid's edge, and puts its 16 bits four places apart.
-fn spread(coordinate: Coordinate) -> u64 {
-  var bits = u64(coordinate + 30_000)
-  bits = (bits | (bits << 24)) & 0x0000_00ff_0000_00ff
-  bits = (bits | (bits << 12)) & 0x000f_000f_000f_000f
-  bits = (bits | (bits << 6)) & 0x0303_0303_0303_0303
-  (bits | (bits << 3)) & 0x1111_1111_1111_1111
-}
-
 // Returns the position of a gap's label.
 fn Gaps.look_up(self, gap: Gap) -> Size {
-  key = key_of(@marks, gap)
+  key = Key.new(@periods, gap)
   @labels.partition_point(label => label.first <= key) - 1
 }
 
@@ -120,8 +90,8 @@ fn Gaps.split(edit self, at: Size) {
   full = replace(edit @shelves[low], Shelf.new())
   @outlines.set(low, outline.blank)
 
-  keys = full.gaps.map(gap => key_of(@marks, gap))
-  first = widest_step(keys.sorted())
+  keys = full.gaps.map(gap => Key.new(@periods, gap))
+  first = filing.widest_step(keys.sorted())
   @labels.insert(at + 1, Label { first, shelf: high })
   for done, gap in full.gaps {
     invariant every other: Gap {
@@ -132,19 +102,10 @@ fn Gaps.split(edit self, at: Size) {
   }
 }
 
-// Of the middle half of some sorted keys, returns the one that differs from the one before it in
-// the highest bit. The outlines are tightest if a shelf is split there.
-fn widest_step(keys: [Key]) -> Key {
-  var widest = keys[keys.size / 2], most: Key = (0, 0, 0)
-  for at in keys.size / 4..keys.size * 3 / 4 {
-    (before, key) = (keys[at - 1], keys[at])
-    step = (before.0 ^ key.0, before.1 ^ key.1, before.2 ^ key.2)
-    if step > most { (widest, most) = (key, step) }
-  }
-
-  widest
-}
-
+// Removes a gap that was added, however many times that was. So a caller that has two gaps that are
+// just alike, and only removes one, has to add the other again. `Schedule.book` always does: a
+// car's two gaps are only alike if they have no length, and booking a trip in one then adds the
+// same gap back. `keeps_other_gaps` proves that.
 pub fn Gaps.remove(edit self, gap: Gap) {
   claim every other: Gap {
     if other != gap and (old self).has(other) { @has(other) }
@@ -154,6 +115,8 @@ pub fn Gaps.remove(edit self, gap: Gap) {
   number = @labels[at].shelf
   @shelves[number].remove(gap)
   @outlines.set(number, @shelves[number].outline())
+
+  // The first label stays even if its shelf is empty, so that no key is before every label.
   if at > 0 and @shelves[number].gaps.is_empty() { @spare.push(@labels.remove(at).shelf) }
 }
 

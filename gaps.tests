@@ -25,7 +25,7 @@ test "the search agrees with trying every gap, as gaps come and go" (
   shapes = samples.stretched(requests, 1, 4)
   var rng = random.new(seed), all = List<Gap>()
   marks = requests.first_items(periods % 4).map(asked => Int(asked.earliest))
-  var filed = Gaps.new(marks, 4 + shelf_size % 40)
+  var filed = Gaps.new(Periods(marks), 4 + shelf_size % 40)
   for shape in shapes {
     gap = gap_like(shape, rng.below(20), rng.chance(0.5))
     filed.add(gap)
@@ -46,7 +46,7 @@ test "a job is found a gap that it only just fits, at the ends of the ranges" {
   (opens, end) = (4_000_000_000 - 2 * 72_000_000, 4_000_000_000)
   job = Job { pickup: far, dropoff: near, seats: 1, earliest: 0, latest: end, seconds: 72_000_000 }
 
-  var filed = Gaps.new([opens - 1, opens, opens + 1])
+  var filed = Gaps.new(Periods([opens - 1, opens, opens + 1]))
   filed.add(Gap { car: 0, seats: 1, from: near, opens: opens + 1, to: none, closes: end })
   filed.add(Gap { car: 1, seats: 1, from: near, opens: end, to: none, closes: end })
   expect filed.best_fit(service, job) is none
@@ -61,7 +61,7 @@ fn shuttle(number: Int) -> Gap {
 }
 
 test "shelves that have been emptied are used again" {
-  var filed = Gaps.new([], 4)
+  var filed = Gaps.new(Periods([]), 4)
   for number in 0..500 {
     filed.add(shuttle(number))
     if number >= 10 { filed.remove(shuttle(number - 10)) }
@@ -75,7 +75,7 @@ test "shelves that have been emptied are used again" {
 }
 
 test "gaps that are just alike are kept once" {
-  var filed = Gaps.new([], 4)
+  var filed = Gaps.new(Periods([]), 4)
   for _ in 0..20 { filed.add(shuttle(1)) }
   expect filed.shelves.map(one => one.gaps) == [[shuttle(1)]]
 }

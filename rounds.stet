@@ -59,7 +59,7 @@ internal fn place_all(
   claim result.split.strictly_sorted((one, other) => one.a < other.a)
   claim result.unserved.strictly_sorted((one, other) => one < other)
 
-  var filling = Schedule.new(service, requests, fleet, marks_of(requests))
+  var filling = Schedule.new(service, requests, fleet)
   refused = place_round(edit filling, trips)
   prove every planned in refused, real: AnyTrip, index: Int {
     if has_trip(filling.days, real) and is_aboard(planned, index) { not is_aboard(real, index) }
@@ -189,10 +189,4 @@ fn requests_of(trips: [AnyTrip]) -> List<Size> {
 fn lowest_request(planned: AnyTrip) -> Size {
   (a, b) = planned.riders()
   min(a, b)
-}
-
-// Returns up to 32 times, with about as many windows opening between each and the next.
-fn marks_of(requests: [Request]) -> List<Int> {
-  count = min(requests.size / 128, 32)
-  List<Int>.filled_by(count, at => requests[at * requests.size / count].earliest)
 }

@@ -2,6 +2,7 @@
 
 part proofs/schedule
 
+import ./filing { Periods }
 import ./fit { Fit, Gap, Job }
 import ./fleet_promises {
   can_drive_day, can_wait, first_of, fits, fits_nowhere, has_trip, is_aboard, is_driven,
@@ -33,17 +34,12 @@ pub type Schedule {
 // Where a trip goes: after the first `at` trips of a car's day, and put off by `delay` seconds.
 data Choice { car: Size, at: Size, delay: Int }
 
-// Makes an empty day for each car. It's quickest if the trips are spread evenly among the `marks`.
-pub fn Schedule.new(
-  service: Service,
-  requests: [Request],
-  fleet: [Car],
-  take marks: List<Int>,
-) -> Schedule {
+// Makes an empty day for each car.
+pub fn Schedule.new(service: Service, requests: [Request], fleet: [Car]) -> Schedule {
   claim result.service == service and result.requests == requests and result.fleet == fleet
   claim every day in result.days { day.is_empty() }
 
-  var free = Gaps.new(marks)
+  var free = Gaps.new(Periods.for_batch(requests))
   for number, car in fleet {
     invariant every done in 0..number { free.has(gap_of(fleet[done], done, [], 0)) }
 

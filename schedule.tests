@@ -11,7 +11,7 @@ fn during(from: Int, to: Int, earliest: Int, latest: Int) -> Request {
 // Places each request alone, in the order given. Returns each car's requests, each with its start
 // and its empty drive.
 fn days_of(fleet: [Car], requests: [Request]) -> List<List<(Size, Int, Int)>> {
-  var filling = Schedule.new(town, requests, fleet, [50, 500])
+  var filling = Schedule.new(town, requests, fleet)
   for index in 0..requests.size { _ = filling.place(:solo(trip.direct(town, requests, index))) }
 
   filling.days.map(day => day.map(booking => {
