@@ -179,25 +179,15 @@ fn why_unserved(service: Service, fleet: [Car], asked: Request) -> Reason {
   claim fleet_promises.is_first_reason(service, fleet, asked, result)
 
   if not fleet.any(car => car.seats >= asked.seats) { return :too_few_seats }
+  if not fleet.any(car => could_drive_if_idle(service, car, asked)) { return :out_of_reach }
+  :busy
+}
 
-  job = fit.Job.alone(service, asked)
-  for number, car in fleet {
-    spec start = fit.Gap.whole_shift(car, number).start_of(service, job)
-    prove if fit.Gap.whole_shift(car, number).admits(service, job) {
-      fleet_promises.has_room(
-        service,
-        car,
-        [],
-        0,
-        asked.pickup,
-        start,
-        asked.dropoff,
-        start + job.seconds,
-      )
-    }
+inline fn could_drive_if_idle(service: Service, car: Car, asked: Request) -> Bool {
+  claim result == fleet_promises.could_take(service, car, [], asked)
 
-    if fit.Gap.whole_shift(car, number).fit(service, job) is not none { return :busy }
-  }
-
-  :out_of_reach
+  // The car's number only settles ties between fits, so any will do.
+  (shift, job) = (fit.Gap.whole_shift(car, 0), fit.Job.alone(service, asked))
+  proof fit_is_room(service, car, shift, job)
+  shift.fit(service, job) is not none
 }

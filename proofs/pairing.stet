@@ -1,4 +1,4 @@
-// How a choice of partners becomes a plan's lists.
+// How a choice of partners becomes a plan's lists, and why a request's reason is true.
 
 part of pairing
 
@@ -157,5 +157,25 @@ spec fn Plan.saves_at_most(self, index: Int, seconds: Int) -> Bool {
     offer.seconds_saved <= seconds
   } else {
     true
+  }
+}
+
+// A job that fits in a car's whole shift has room in its empty day, at the start that the fit
+// gives.
+proof fn fit_is_room(service: Service, car: Car, shift: fit.Gap, job: fit.Job) {
+  require shift == fit.Gap.whole_shift(car, shift.car)
+
+  start = shift.start_of(service, job)
+  claim if shift.admits(service, job) {
+    fleet_promises.has_room(
+      service,
+      car,
+      [],
+      0,
+      job.pickup,
+      start,
+      job.dropoff,
+      start + job.seconds,
+    )
   }
 }
