@@ -150,7 +150,7 @@ These hold for every batch, on every call that returns. The claims are in [pairi
 [dispatching.stet](dispatching.stet), [schedule.stet](schedule.stet), [trip.stet](trip.stet) and
 [request.stet](request.stet).
 [promises.stet](promises.stet) and [fleet_promises.stet](fleet_promises.stet) define their terms, and call
-none of the code that they judge. The *plain check* asks whether two parties fit in a car, and whether any order
+none of the code that they judge. The *plain check* asks whether two parties need no more than the service's seats, and whether any order
 and any timing at all would keep their limits.
 
 Only `dispatch` knows the fleet. The other calls assume that a car with the service's seats is at each trip's

@@ -256,7 +256,7 @@ proof fn leading_is_limited<N: Width>(first: Lane<Int>, second: Lane<Int>) {
 }
 
 // The shortest drive between a place and an area.
-inline fn gap<N: Width>(place: Place<N>, area: Area<N>) -> N {
+inline fn distance_to<N: Width>(place: Place<N>, area: Area<N>) -> N {
   beside = max(area.low.u - place.u, place.u - area.high.u)
   max(max(beside, 0), max(area.low.v - place.v, place.v - area.high.v))
 }
@@ -275,10 +275,10 @@ inline fn legs_between<N: Width>(one: Lane<N>, set: Bound<N>) -> Legs<N> {
   }
 
   Legs {
-    pickups: gap(one.pickup, set.pickups),
-    dropoffs: gap(one.dropoff, set.dropoffs),
-    to_own_dropoff: gap(one.dropoff, set.pickups),
-    to_their_dropoffs: gap(one.pickup, set.dropoffs),
+    pickups: distance_to(one.pickup, set.pickups),
+    dropoffs: distance_to(one.dropoff, set.dropoffs),
+    to_own_dropoff: distance_to(one.dropoff, set.pickups),
+    to_their_dropoffs: distance_to(one.pickup, set.dropoffs),
   }
 }
 

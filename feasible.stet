@@ -12,7 +12,7 @@ import ./lanes { Frame, Lane, Width, each_bit, ints, per_block }
 import ./layout
 import ./promises
 import ./request { Request, Service }
-import ./tree { Tree, per_group }
+import ./tree { Hit, Tree, per_group }
 
 // Two requests whose limits all hold on some route. The saving may be 0 or negative.
 pub data Pair { a: Size, b: Size, seconds_saved: Int }
@@ -21,12 +21,12 @@ pub data Pair { a: Size, b: Size, seconds_saved: Int }
 pub fn feasible_pairs(service: Service, requests: [Request]) -> List<Pair> {
   claim promises.lists_pairs(service, requests, result, 0, requests.size)
 
-  pairs_by(Wave { jobs: 32, rows_per_job: 64 }, service, requests)
+  pairs_by(Wave { pages: 32, rows_per_page: 64 }, service, requests)
 }
 
-// A wave is the rows that are found with one tree. It has at least this many jobs, unless it's the
+// A wave is the rows that are found with one tree. It has at least this many pages, unless it's the
 // last.
-data Wave { jobs: Size where it > 0, rows_per_job: Size where it > 0 }
+data Wave { pages: Size where it > 0, rows_per_page: Size where it > 0 }
 
 fn pairs_by(wave: Wave, service: Service, requests: [Request]) -> List<Pair> {
   claim promises.lists_pairs(service, requests, result, 0, requests.size)
@@ -46,64 +46,64 @@ fn pairs_in<N: Width>(wave: Wave, frame: Frame, requests: [Request]) -> List<Pai
   proved require frame.suits<N>() and every request in requests { frame.covers(request) }
   claim promises.lists_pairs(frame.service, requests, result, 0, requests.size)
 
-  var jobs = List<Job>(), start = 0
+  var pages = List<Page>(), start = 0
   while start < requests.size {
-    // The jobs so far have the row of every request before `start`.
-    invariant 0 <= start <= requests.size and are_jobs(frame.service, requests, jobs, 0, start)
+    // The pages so far have the row of every request before `start`.
+    invariant 0 <= start <= requests.size and are_pages(frame.service, requests, pages, 0, start)
 
     // A row has no use for earlier requests, so the tree is remade once half of them are behind.
     later = Tree<N>.new(frame, requests[start..], layout.for_listing)
     slots = later.slots()
-    rows = slots.first_items(max(slots.size / 2, wave.jobs * wave.rows_per_job))
-    more = find_rows(later, start, rows, wave.rows_per_job)
-    proof does_a_wave(frame.service, requests, start, later, rows, wave.rows_per_job, more)
-    proof joins_jobs(frame.service, requests, jobs, more, start, start + rows.size)
-    jobs.append(more)
+    rows = slots.first_items(max(slots.size / 2, wave.pages * wave.rows_per_page))
+    more = find_rows(later, start, rows, wave.rows_per_page)
+    proof does_a_wave(frame.service, requests, start, later, rows, wave.rows_per_page, more)
+    proof joins_pages(frame.service, requests, pages, more, start, start + rows.size)
+    pages.append(more)
     start += rows.size
   }
 
-  pairs = write_rows(frame.service, jobs)
-  proof lists_jobs(frame.service, requests, jobs, requests.size, pairs, jobs.size)
+  pairs = write_rows(frame.service, pages)
+  proof lists_pages(frame.service, requests, pages, requests.size, pairs, pages.size)
   pairs
 }
 
-// Returns the jobs' rows, one job after another.
-fn write_rows(service: Service, jobs: [Job]) -> List<Pair> {
-  claim result.size == found_by(jobs)
-  claim every k in 0..jobs.size { has_written(service, jobs, k, result) }
+// Returns the pages' rows, one page after another.
+fn write_rows(service: Service, pages: [Page]) -> List<Pair> {
+  claim result.size == found_by(pages)
+  claim every k in 0..pages.size { has_written(service, pages, k, result) }
 
   var ends: List<Int> = [0], end = 0
-  for done, job in jobs {
-    invariant ends.size == done + 1 and end == found_by(jobs[..done])
-    invariant every k in 0..ends.size { ends[k] == found_by(jobs[..k]) }
+  for done, page in pages {
+    invariant ends.size == done + 1 and end == found_by(pages[..done])
+    invariant every k in 0..ends.size { ends[k] == found_by(pages[..k]) }
 
-    end += job.found.size
+    end += page.found.size
     ends.push(end)
   }
 
   var pairs = List.filled(end, blank)
   parallel.parts(edit pairs, ends, (k, edit part) => {
-    invariant every j in 0..k { has_written(service, jobs, j, pairs) }
+    invariant every j in 0..k { has_written(service, pages, j, pairs) }
 
-    jobs[k].write(service, edit part)
+    pages[k].write(service, edit part)
   })
 
   pairs
 }
 
-// Divides some rows among jobs, in order. The tree has the requests from `start` on.
-fn find_rows<N: Width>(all: Tree<N>, start: Size, slots: [u32], per_job: Size) -> List<Job> {
-  proved require all.has_bounds() and per_job > 0 and every slot in slots { slot < all.size }
-  claim result.size == slots.size.ceil_div(per_job)
-  claim every k, job in result { job.has_share(all, start, slots, k, per_job) }
+// Divides some rows among pages, in order. The tree has the requests from `start` on.
+fn find_rows<N: Width>(all: Tree<N>, start: Size, slots: [u32], per_page: Size) -> List<Page> {
+  proved require all.has_bounds() and per_page > 0 and every slot in slots { slot < all.size }
+  claim result.size == slots.size.ceil_div(per_page)
+  claim every k, page in result { page.has_share(all, start, slots, k, per_page) }
 
-  var jobs = List.filled(slots.size.ceil_div(per_job), Job { start })
-  jobs.parallel_each((k, edit job) => job.find(all, slots.chunk_up_to(k, per_job)))
-  jobs
+  var pages = List.filled(slots.size.ceil_div(per_page), Page { start })
+  pages.parallel_each((k, edit page) => page.find(all, slots.chunk_up_to(k, per_page)))
+  pages
 }
 
-// A few rows, whose indexes count from `start` in the batch.
-type Job {
+// A few rows, which one thread finds and writes. Their indexes count from `start` in the batch.
+type Page {
   start: Size,
   rows: List<Row> = [],
 
@@ -113,11 +113,8 @@ type Job {
 
 data Row { index: u32, size: Size }
 
-// A block with a bit in `lanes` for each of a row's partners.
-data Hit<N> { saved: [N; per_block], block: u32, lanes: u32 }
-
 // Each stage has a loop of its own, so that the vector code doesn't wait on the others' branches.
-simd fn Job.find<N: Width>(edit self, all: Tree<N>, slots: [u32]) {
+simd fn Page.find<N: Width>(edit self, all: Tree<N>, slots: [u32]) {
   proved require all.has_bounds() and every slot in slots { slot < all.size }
   proved require @rows.is_empty() and @found.is_empty()
   claim are_rows(all, slots, @rows, @found)
@@ -143,7 +140,8 @@ simd fn Job.find<N: Width>(edit self, all: Tree<N>, slots: [u32]) {
   @found.shrink_to_fit()
 }
 
-// Keeps a hit for each block that has a partner. Returns the numbers of hits and of partners.
+// Keeps a hit for each block that has a partner, with a bit for each of them. Returns the numbers
+// of hits and of partners.
 inline fn try_blocks<N: Width>(
   all: Tree<N>,
   one: Lane<N>,
@@ -270,7 +268,7 @@ inline fn entry(partner: u32, saved: Int) -> u64 {
   (u64(partner) << 32) | u64(u32.wrap(saved))
 }
 
-fn Job.write(self, service: Service, edit pairs: [Pair]) {
+fn Page.write(self, service: Service, edit pairs: [Pair]) {
   claim if pairs.size == @found.size == @rows.sum(row => row.size) {
     are_written(service, @start, @rows, @found, pairs)
   }

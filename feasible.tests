@@ -26,11 +26,11 @@ test "no pair is lost or made up at the edge of a block" {
 test "the feasible pairs are those of the plain check, in waves of any size" (
   world: World,
   seed: u32,
-  jobs: u8,
+  pages: u8,
   rows: u8,
 ) {
   (service, requests) = samples.batch(world, 70, seed)
-  wave = Wave { jobs: 1 + jobs % 4, rows_per_job: 1 + rows % 9 }
+  wave = Wave { pages: 1 + pages % 4, rows_per_page: 1 + rows % 9 }
   expect pairs_by(wave, service, requests) == plain.feasible_pairs(service, requests)
 }
 

@@ -286,8 +286,8 @@ pub spec fn is_plain_answer<N: Width>(
   }
 }
 
-// The most blocks that a pair saves in any order that keeps its limits, or else `infeasible`. The
-// car has `spare_seats` left once `a` is in it.
+// The most blocks that a pair saves in any order that keeps its limits, or else `infeasible`. Of
+// the service's seats, `spare_seats` are left once `a` has theirs.
 pub inline fn saving<N: Width>(a: Lane<N>, b: Lane<N>, spare_seats: N) -> N {
   claim result.int() == answer<N>(ints(a), ints(b), spare_seats.int())
 

@@ -5,13 +5,12 @@ part proofs/outline
 
 import masks
 import ./fit { Fit, Gap, Job }
-import ./request { Point, Service }
+import ./request { Point, Service, Time32 }
 
-const per_block = 16
+const per_strip = 16
 
 // These ranges keep every sum in the vector code within a u32.
 type Coordinate32 = i32 where -30_000 <= it <= 30_000
-type Time32 = u32 where it <= 4_000_000_000
 type Seconds32 = u32 where it <= 1_000_000_000
 type Pace32 = u32 where it <= 600
 
@@ -89,21 +88,21 @@ pub inline fn Outline.joined(self, other: Outline) -> Outline {
 }
 
 // Sixteen outlines, with a vector for each number.
-data Block {
-  closes: [u32; per_block] = [blank.closes; per_block],
-  length: [u32; per_block] = [blank.length; per_block],
-  seats: [u32; per_block] = [blank.seats; per_block],
-  opens: [Time32; per_block] = [blank.opens; per_block],
-  car: [u32; per_block] = [blank.car; per_block],
+data Strip {
+  closes: [u32; per_strip] = [blank.closes; per_strip],
+  length: [u32; per_strip] = [blank.length; per_strip],
+  seats: [u32; per_strip] = [blank.seats; per_strip],
+  opens: [Time32; per_strip] = [blank.opens; per_strip],
+  car: [u32; per_strip] = [blank.car; per_strip],
   from: Areas = Areas {},
   to: Areas = Areas {},
 }
 
 data Areas {
-  low_x: [Coordinate32; per_block] = [nowhere.low_x; per_block],
-  low_y: [Coordinate32; per_block] = [nowhere.low_y; per_block],
-  high_x: [Coordinate32; per_block] = [nowhere.high_x; per_block],
-  high_y: [Coordinate32; per_block] = [nowhere.high_y; per_block],
+  low_x: [Coordinate32; per_strip] = [nowhere.low_x; per_strip],
+  low_y: [Coordinate32; per_strip] = [nowhere.low_y; per_strip],
+  high_x: [Coordinate32; per_strip] = [nowhere.high_x; per_strip],
+  high_y: [Coordinate32; per_strip] = [nowhere.high_y; per_strip],
 }
 
 inline fn Areas.get(self, k: masks.Lane16) -> Area {
@@ -115,7 +114,7 @@ inline fn Areas.set(edit self, k: masks.Lane16, area: Area) {
   (@high_x[k], @high_y[k]) = (area.high_x, area.high_y)
 }
 
-inline fn Block.get(self, k: masks.Lane16) -> Outline {
+inline fn Strip.get(self, k: masks.Lane16) -> Outline {
   Outline {
     from: @from.get(k),
     to: @to.get(k),
@@ -127,25 +126,25 @@ inline fn Block.get(self, k: masks.Lane16) -> Outline {
   }
 }
 
-inline fn Block.set(edit self, k: masks.Lane16, outline: Outline) {
+inline fn Strip.set(edit self, k: masks.Lane16, outline: Outline) {
   @from.set(k, outline.from)
   @to.set(k, outline.to)
   (@seats[k], @car[k]) = (outline.seats, outline.car)
   (@opens[k], @closes[k], @length[k]) = (outline.opens, outline.closes, outline.length)
 }
 
-// A list of outlines, which are blank until they're set. Outline n is in lane n % 16 of block n
+// A list of outlines, which are blank until they're set. Outline n is in lane n % 16 of strip n
 // / 16.
-pub type Outlines { blocks: List<Block> }
+pub type Outlines { strips: List<Strip> }
 
-pub fn Outlines.new() -> Outlines { Outlines { blocks: [] } }
+pub fn Outlines.new() -> Outlines { Outlines { strips: [] } }
 
 pub inline fn Outlines.get(self, at: Size) -> Outline {
   claim every gap: Gap {
     if @covers(at, gap) { result.covers(gap) }
   }
 
-  if @blocks.get(at / per_block) is some(block) { block.get(at % per_block) } else { blank }
+  if @strips.get(at / per_strip) is some(strip) { strip.get(at % per_strip) } else { blank }
 }
 
 pub inline fn Outlines.set(edit self, at: Size, outline: Outline) {
@@ -157,8 +156,8 @@ pub inline fn Outlines.set(edit self, at: Size, outline: Outline) {
     if other != at and (old self).covers(other, gap) { @covers(other, gap) }
   }
 
-  if at / per_block >= @blocks.size { @blocks.grow_to(at / per_block + 1, Block {}) }
-  @blocks[at / per_block].set(at % per_block, outline)
+  if at / per_strip >= @strips.size { @strips.grow_to(at / per_strip + 1, Strip {}) }
+  @strips[at / per_strip].set(at % per_strip, outline)
 }
 
 // The outline of all of them together.
@@ -168,13 +167,13 @@ pub simd fn Outlines.joined(self) -> Outline {
   }
 
   var all = blank
-  for number, block in @blocks {
-    for k in 0..per_block {
-      invariant every at in 0..number * per_block + k, gap: Gap {
+  for number, strip in @strips {
+    for k in 0..per_strip {
+      invariant every at in 0..number * per_strip + k, gap: Gap {
         if @covers(at, gap) { all.covers(gap) }
       }
 
-      all = all.joined(block.get(k))
+      all = all.joined(strip.get(k))
     }
   }
 
@@ -186,7 +185,7 @@ pub inline fn Outlines.next_like(self, from: Size, gap: Gap) -> Size? {
   (car, opens) = (u32(gap.car), u32(gap.opens))
   @next_where(
     from,
-    block => masks.bitmask_x16(k => (block.car[k] == car) & (block.opens[k] == opens)),
+    strip => masks.bitmask_x16(k => (strip.car[k] == car) & (strip.opens[k] == opens)),
   )
 }
 
@@ -197,20 +196,20 @@ pub inline fn Outlines.next_hope(self, from: Size, probe: Probe) -> Size? {
     if at >= from and @covers(at, gap) and probe.wants(gap) { result is some(next) and next <= at }
   }
 
-  @next_where(from, block => block.hopes(probe))
+  @next_where(from, strip => strip.hopes(probe))
 }
 
-inline fn Outlines.next_where(self, from: Size, lanes_of: fn(Block) -> u16) -> Size? {
-  var wanted = u64(0xffff) << (from % per_block)
-  for number in from / per_block..@blocks.size {
+inline fn Outlines.next_where(self, from: Size, lanes_of: fn(Strip) -> u16) -> Size? {
+  var wanted = u64(0xffff) << (from % per_strip)
+  for number in from / per_strip..@strips.size {
     invariant wanted
-      == if number == from / per_block { u64(0xffff) << (from % per_block) } else { 0xffff }
-    invariant every at in from..number * per_block {
-      not has_bit(u64(lanes_of(@blocks[at / per_block])), at % per_block)
+      == if number == from / per_strip { u64(0xffff) << (from % per_strip) } else { 0xffff }
+    invariant every at in from..number * per_strip {
+      not has_bit(u64(lanes_of(@strips[at / per_strip])), at % per_strip)
     }
 
-    lanes = u64(lanes_of(@blocks[number])) & wanted
-    if lanes != 0 { return number * per_block + masks.first_set_bit(lanes) }
+    lanes = u64(lanes_of(@strips[number])) & wanted
+    if lanes != 0 { return number * per_strip + masks.first_set_bit(lanes) }
     wanted = 0xffff
   }
 
@@ -257,21 +256,21 @@ pub inline fn Probe.new(service: Service, job: Job, best: Fit?) -> Probe {
 }
 
 // Returns a bit for each lane that may have a better fit.
-inline fn Block.hopes(self, probe: Probe) -> u16 {
-  claim every k in 0..per_block, gap: Gap {
+inline fn Strip.hopes(self, probe: Probe) -> u16 {
+  claim every k in 0..per_strip, gap: Gap {
     if @get(k).covers(gap) and probe.wants(gap) { has_bit(u64(result), k) }
   } by {
     hope_is_kept(@get(k), probe, gap)
   }
 
-  // Most blocks have no gap that's long enough and hasn't closed, or else no car that's both near
+  // Most strips have no gap that's long enough and hasn't closed, or else no car that's both near
   // enough and large enough.
   soonest_end = probe.earliest.saturating_add(probe.seconds)
   long = masks.bitmask_x16(k => (@length[k] >= probe.seconds) & (@closes[k] >= soonest_end))
   if long == 0 { return 0 }
 
-  var empty = [u32(0); per_block]
-  for k in 0..per_block {
+  var empty = [u32(0); per_strip]
+  for k in 0..per_strip {
     empty[k] = @from.get(k).blocks_to(probe.pickup_x, probe.pickup_y) * probe.pace
   }
 

@@ -21,7 +21,7 @@ test "a longer order is used if the shortest breaks a limit" {
   expect best.order == :baba and best.blocks == 12
 }
 
-test "a car may be full, but not overfull" {
+test "a pair may take all of the service's seats, but no more" {
   couple = Request { ..along(0, 9), seats: 2 }
   expect best_route(town, couple, couple) succeeds
   expect best_route(town, couple, Request { ..couple, seats: 3 }) fails :too_many_seats(5)

@@ -6,7 +6,7 @@ import masks
 import cpu/simd512
 import ./bounds { Bounds }
 import ./lanes { Lane, Width, each_bit, ints, per_block }
-import ./tree { Tree, per_group }
+import ./tree { Hit, Tree, per_group }
 
 // The requests of a Tree that are still looking for a partner.
 pub type Pool<N: Width> {
@@ -23,16 +23,14 @@ pub type Pool<N: Width> {
   // A bit for each group that has been searched since the bounds were last tightened.
   searched: List<u32>,
 
-  // Space for a search to work in.
+  // Space for a search to work in. A hit has a bit for each request that's at least as good as the
+  // best so far.
   queue: [Queued; queue_size],
   hits: [Hit<N>; queue_size + per_block],
 }
 
 // The blocks of a group that are still to be tried.
 data Queued { group: u32, blocks: u32 }
-
-// A block with a bit in `lanes` for each request that's at least as good as the best so far.
-data Hit<N> { saved: [N; per_block], block: u32, lanes: u32 }
 
 // A search tries the blocks that it has queued once there are this many. Until then it queues
 // more, against a best saving that may be out of date.
@@ -303,8 +301,8 @@ inline fn enqueue(
 inline fn dequeue(edit queue: [Queued; queue_size], edit at: Int, groups: ProofOnly<Int>) -> Size {
   proved require 0 <= at <= groups <= queue_size
     and queued_blocks(queue, at, groups) > 0
-    and has_no_gaps(queue, at, groups)
-  claim 0 <= at <= groups and has_no_gaps(queue, at, groups)
+    and has_no_empty_entry(queue, at, groups)
+  claim 0 <= at <= groups and has_no_empty_entry(queue, at, groups)
   claim queued_blocks(queue, at, groups) == queued_blocks(old queue, old at, groups) - 1
   claim every block: Int {
     if block != result and is_queued(old queue, old at, groups, block) {
@@ -343,7 +341,7 @@ inline fn Pool.try_queued(
   var at = 0, hits = 0, most_by_lane = [N.infeasible; per_block]
   for done in 0..blocks {
     invariant 0 <= at <= groups
-      and has_no_gaps(@queue, at, groups)
+      and has_no_empty_entry(@queue, at, groups)
       and queued_blocks(@queue, at, groups) == blocks - done
     invariant 0 <= hits <= @hits.size
       and every hit in @hits[..hits] { is_hit(all, slot, @waiting, best.saved, hit) }

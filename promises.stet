@@ -92,7 +92,8 @@ pub spec fn is_possible(service: Service, a: Request, b: Request, order: Order) 
   any ride_a: Ride, ride_b: Ride { keeps_limits(service, a, b, order, ride_a, ride_b) }
 }
 
-// The plain check of a pair: they fit in a car, and some order keeps their limits.
+// The plain check of a pair: they need no more than the service's seats, and some order keeps their
+// limits.
 pub spec fn is_feasible(service: Service, a: Request, b: Request) -> Bool {
   opaque
 

@@ -220,7 +220,7 @@ pub type Packed {
 
 type Coordinate16 = i16 where -30_000 <= it <= 30_000
 type Seats32 = u32 where 1 <= it <= 1_000_000_000
-type Time32 = u32 where it <= 4_000_000_000
+pub type Time32 = u32 where it <= 4_000_000_000
 type Detour32 = u32 where it <= 100_000_000
 
 pub fn Packed.new(request: Request) -> Packed {

@@ -21,12 +21,15 @@ pub type Tree<N: Width> {
   // Block b's bound is in lane b % 32 of item b / 32, and likewise for a group.
   pub readonly on_blocks: List<Bounds<N>>,
   pub readonly on_groups: List<Bounds<N>>,
-  car_seats: N.Large,
+  service_seats: N.Large,
   rank_shift: Int where 0 <= it < 64,
 }
   claim @size <= most_requests and @blocks.size == (@size + per_block - 1) / per_block
   claim @indexes.size == @blocks.size * per_block and is_layout(@indexes, @size)
   claim are_whole(@blocks, @size)
+
+// What one request saves with each of a block's, and a bit in `lanes` for each that a search wants.
+pub data Hit<N> { saved: [N; per_block], block: u32, lanes: u32 }
 
 // Every index fits a u32, and leaves its greatest value free.
 const most_requests = 0xffff_ffff
@@ -56,7 +59,7 @@ internal fn Tree.new(frame: Frame, requests: [Request], priorities: layout.Prior
     indexes: order,
     on_blocks: [],
     on_groups: [],
-    car_seats: N.large(frame.service.seats),
+    service_seats: N.large(frame.service.seats),
     rank_shift: (requests.size / ranks).bit_width(),
   }
 
@@ -124,8 +127,8 @@ pub inline fn Tree.lane(self, slot: Size) -> Lane<N> {
 
 pub inline fn Tree.index(self, slot: Size) -> u32 { @indexes[slot] }
 
-// The seats that a car has left once a request's party is in it.
-pub inline fn Tree.spare_seats(self, one: Lane<N>) -> N { N.from_large(@car_seats) - one.seats }
+// How many of the service's seats are left once a request's party has theirs.
+pub inline fn Tree.spare_seats(self, one: Lane<N>) -> N { N.from_large(@service_seats) - one.seats }
 
 // What one request saves with each of a block's.
 pub inline fn Tree.savings(self, block: Size, one: Lane<N>) -> [N; per_block] {

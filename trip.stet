@@ -139,7 +139,8 @@ pub proof fn price_only_moves_shares(service: Service, requests: [Request], a: S
   }
 }
 
-// Returns a direct ride from the start of the window, or none if the party doesn't fit in a car.
+// Returns a direct ride from the start of the window, or none if the party needs more than the
+// service's seats.
 pub fn solo(service: Service, requests: [Request], index: Size) -> SoloTrip? {
   require index < requests.size
   claim (result is none) == (requests[index].seats > service.seats)

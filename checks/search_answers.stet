@@ -173,10 +173,10 @@ fn main() {
   check_large_batch(town, batch(66_000, city))
 
   // The first of these fits 16-bit lanes, and the second doesn't.
-  for gap in [1, 9] {
+  for spacing in [1, 9] {
     requests = batch(40_000, city)
     check_large_list(town, List.filled_by(requests.size, index => {
-      (asked, delay) = (requests[index], index * 7919 % requests.size * gap)
+      (asked, delay) = (requests[index], index * 7919 % requests.size * spacing)
       Request { ..asked, earliest: asked.earliest + delay, latest: asked.latest + delay }
     }))
   }

@@ -137,15 +137,15 @@ spec fn are_rows<N: Width>(all: Tree<N>, slots: [u32], rows: [Row], found: [u64]
     and are_rows(all, slots[..slots.size - 1], rows[..rows.size - 1], found[..at])
 }
 
-spec fn Job.has_share<N: Width>(
+spec fn Page.has_share<N: Width>(
   self,
   all: Tree<N>,
   start: Int,
   slots: [u32],
   k: Int,
-  per_job: Int,
+  per_page: Int,
 ) -> Bool {
-  (from, to) = (k * per_job, min((k + 1) * per_job, slots.size))
+  (from, to) = (k * per_page, min((k + 1) * per_page, slots.size))
   @start == start and 0 <= from <= to and are_rows(all, slots[from..to], @rows, @found)
 }
 
@@ -172,20 +172,20 @@ spec fn are_written(
     and are_written(service, start, rows[..rows.size - 1], found[..at], pairs[..at])
 }
 
-spec fn found_by(jobs: [Job]) -> Int { jobs.sum(job => job.found.size) }
+spec fn found_by(pages: [Page]) -> Int { pages.sum(page => page.found.size) }
 
-// Whether job k's rows are in their place among the pairs.
-spec fn has_written(service: Service, jobs: [Job], k: Int, pairs: [Pair]) -> Bool {
-  job = jobs.get(k) else return false
-  (from, to) = (found_by(jobs[..k]), found_by(jobs[..k + 1]))
+// Whether page k's rows are in their place among the pairs.
+spec fn has_written(service: Service, pages: [Page], k: Int, pairs: [Pair]) -> Bool {
+  page = pages.get(k) else return false
+  (from, to) = (found_by(pages[..k]), found_by(pages[..k + 1]))
   0 <= from <= to <= pairs.size
-    and (job.found.size != job.rows.sum(row => row.size)
-      or are_written(service, job.start, job.rows, job.found, pairs[from..to]))
+    and (page.found.size != page.rows.sum(row => row.size)
+      or are_written(service, page.start, page.rows, page.found, pairs[from..to]))
 }
 
-// Whether writing a job would list the pairs of the requests from `first` on, one for each row. It
-// doesn't mention the job's tree, which is gone by the time that it's written.
-spec fn Job.would_list(self, service: Service, requests: [Request], first: Int) -> Bool {
+// Whether writing a page would list the pairs of the requests from `first` on, one for each row. It
+// doesn't mention the page's tree, which is gone by the time that it's written.
+spec fn Page.would_list(self, service: Service, requests: [Request], first: Int) -> Bool {
   opaque
 
   @found.size == @rows.sum(row => row.size) and every pairs: List<Pair> {
@@ -195,12 +195,19 @@ spec fn Job.would_list(self, service: Service, requests: [Request], first: Int) 
   }
 }
 
-spec fn rows_in(jobs: [Job]) -> Int { jobs.sum(job => job.rows.size) }
+spec fn rows_in(pages: [Page]) -> Int { pages.sum(page => page.rows.size) }
 
-// Whether some jobs have the rows of the requests from `from` up to `to`, in order.
-spec fn are_jobs(service: Service, requests: [Request], jobs: [Job], from: Int, to: Int) -> Bool {
-  from + rows_in(jobs) == to
-    and every k, job in jobs { job.would_list(service, requests, from + rows_in(jobs[..k])) }
+// Whether some pages have the rows of the requests from `from` up to `to`, in order.
+spec fn are_pages(
+  service: Service,
+  requests: [Request],
+  pages: [Page],
+  from: Int,
+  to: Int,
+) -> Bool {
+  from + rows_in(pages) == to and every k, page in pages {
+    page.would_list(service, requests, from + rows_in(pages[..k]))
+  }
 }
 
 // Whether a tree has the requests from `start` on, and these are the slots of those from `first`
@@ -252,7 +259,7 @@ proof fn lists_a_row<N: Width>(
   }
 }
 
-proof fn lists_a_job<N: Width>(
+proof fn lists_a_page<N: Width>(
   service: Service,
   requests: [Request],
   start: Int,
@@ -270,7 +277,7 @@ proof fn lists_a_job<N: Width>(
 
   if rows.last() is some(row) {
     (last, at) = (slots.size - 1, found.size - row.size)
-    lists_a_job(
+    lists_a_page(
       service,
       requests,
       start,
@@ -291,76 +298,76 @@ proof fn does_a_wave<N: Width>(
   start: Int,
   all: Tree<N>,
   slots: [u32],
-  per_job: Int,
-  jobs: [Job],
+  per_page: Int,
+  pages: [Page],
 ) {
-  require are_slots(service, requests, start, all, slots, start), per_job > 0
-  require every k, job in jobs { job.has_share(all, start, slots, k, per_job) }
-  decreases jobs.size
-  claim are_jobs(service, requests, jobs, start, start + min(jobs.size * per_job, slots.size))
+  require are_slots(service, requests, start, all, slots, start), per_page > 0
+  require every k, page in pages { page.has_share(all, start, slots, k, per_page) }
+  decreases pages.size
+  claim are_pages(service, requests, pages, start, start + min(pages.size * per_page, slots.size))
 
-  if jobs.last() is some(job) {
-    last = jobs.size - 1
-    (from, to) = (last * per_job, min(jobs.size * per_job, slots.size))
-    does_a_wave(service, requests, start, all, slots, per_job, jobs[..last])
+  if pages.last() is some(page) {
+    last = pages.size - 1
+    (from, to) = (last * per_page, min(pages.size * per_page, slots.size))
+    does_a_wave(service, requests, start, all, slots, per_page, pages[..last])
     prove every pairs: List<Pair> {
-      if are_written(service, start, job.rows, job.found, pairs) {
+      if are_written(service, start, page.rows, page.found, pairs) {
         promises.lists_pairs(service, requests, pairs, start + from, start + to)
       }
     } by {
-      lists_a_job(
+      lists_a_page(
         service,
         requests,
         start,
         all,
         slots[from..to],
         start + from,
-        job.rows,
-        job.found,
+        page.rows,
+        page.found,
         pairs,
       )
     }
   }
 }
 
-proof fn joins_jobs(
+proof fn joins_pages(
   service: Service,
   requests: [Request],
-  one: [Job],
-  other: [Job],
+  one: [Page],
+  other: [Page],
   middle: Int,
   to: Int,
 ) {
-  require are_jobs(service, requests, one, 0, middle),
-    are_jobs(service, requests, other, middle, to)
-  claim are_jobs(service, requests, one + other, 0, to)
+  require are_pages(service, requests, one, 0, middle),
+    are_pages(service, requests, other, middle, to)
+  claim are_pages(service, requests, one + other, 0, to)
 }
 
-// What the first `count` jobs have written.
-proof fn lists_jobs(
+// What the first `count` pages have written.
+proof fn lists_pages(
   service: Service,
   requests: [Request],
-  jobs: [Job],
+  pages: [Page],
   to: Int,
   pairs: [Pair],
   count: Int,
 ) {
-  require are_jobs(service, requests, jobs, 0, to), 0 <= count <= jobs.size
-  require every k in 0..jobs.size { has_written(service, jobs, k, pairs) }
+  require are_pages(service, requests, pages, 0, to), 0 <= count <= pages.size
+  require every k in 0..pages.size { has_written(service, pages, k, pairs) }
   decreases count
-  claim found_by(jobs[..count]) <= pairs.size
+  claim found_by(pages[..count]) <= pairs.size
     and promises.lists_pairs(
       service,
       requests,
-      pairs[..found_by(jobs[..count])],
+      pairs[..found_by(pages[..count])],
       0,
-      rows_in(jobs[..count]),
+      rows_in(pages[..count]),
     )
 
   if count > 0 {
-    first = rows_in(jobs[..count - 1])
-    lists_jobs(service, requests, jobs, to, pairs, count - 1)
-    prove has_written(service, jobs, count - 1, pairs)
-    unfold jobs[count - 1].would_list(service, requests, first)
+    first = rows_in(pages[..count - 1])
+    lists_pages(service, requests, pages, to, pairs, count - 1)
+    prove has_written(service, pages, count - 1, pairs)
+    unfold pages[count - 1].would_list(service, requests, first)
   }
 }

@@ -21,7 +21,7 @@ pub spec fn Outline.covers(self, gap: Gap) -> Bool {
 pub spec fn Outlines.covers(self, at: Int, gap: Gap) -> Bool {
   opaque
 
-  at >= 0 and @blocks.get(at / per_block) is some(block) and block.get(at % per_block).covers(gap)
+  at >= 0 and @strips.get(at / per_strip) is some(strip) and strip.get(at % per_strip).covers(gap)
 }
 
 // Whether a probe's job fits a gap better than its best so far.

@@ -83,14 +83,14 @@ spec fn queued_blocks(queue: [Queued; queue_size], from: Int, to: Int) -> Int {
   }
 }
 
-spec fn has_no_gaps(queue: [Queued; queue_size], from: Int, to: Int) -> Bool {
+spec fn has_no_empty_entry(queue: [Queued; queue_size], from: Int, to: Int) -> Bool {
   every at in max(from, 0)..min(to, queue_size) { queue[at].blocks != 0 }
 }
 
 // Whether the queue starts with this many entries, which have this many blocks in all.
 spec fn has_queued(queue: [Queued; queue_size], groups: Int, blocks: Int) -> Bool {
   0 <= groups <= queue_size
-    and has_no_gaps(queue, 0, groups)
+    and has_no_empty_entry(queue, 0, groups)
     and queued_blocks(queue, 0, groups) == blocks
 }
 

@@ -41,7 +41,7 @@ pub spec fn Tree.saved(self, slot: Int, other: Int) -> Int {
   claim result < 1 << 65
 
   one = @lane_of(slot)
-  lanes.answer<N>(one, @lane_of(other), N.from_large(@car_seats).int() - one.seats)
+  lanes.answer<N>(one, @lane_of(other), N.from_large(@service_seats).int() - one.seats)
 }
 
 pub spec fn Tree.are_savings(self, saved: [N; per_block], slot: Int, block: Int) -> Bool {
@@ -104,7 +104,7 @@ pub spec fn Tree.stands_for(self, service: Service, requests: [Request]) -> Bool
 }
 
 proof fn Tree.saves_plainly(self, frame: Frame, requests: [Request]) {
-  require frame.suits<N>(), N.from_large(@car_seats).int() == frame.service.seats
+  require frame.suits<N>(), N.from_large(@service_seats).int() == frame.service.seats
   require every slot in 0..@size {
     requests.get(@index_of(slot)) is some(request) and frame.is_lane_of(@lane_of(slot), request)
   }
