@@ -32,6 +32,14 @@ pub fn divide(service: Service, total: Cents, a: Passenger, b: Passenger) -> (Ce
   claim result.0 + result.1 == total
   claim result.0 <= a.solo_cents and result.1 <= b.solo_cents
 
+  spec usual = promises.share_in_proportion(total, a.solo_cents, b.solo_cents)
+  spec owed = promises.detour_price(service, (a.detour - b.detour).abs())
+  claim if a.detour >= b.detour {
+    result.0 == max(usual - owed, max(0, total - b.solo_cents))
+  } else {
+    result.1 == max(total - usual - owed, max(0, total - a.solo_cents))
+  }
+
   // This is negative if B's detour is the longer. Either way, it's rounded toward 0.
   owed_to_a = (a.detour - b.detour) * service.cents_per_detour_minute / 60
   usual_a = in_proportion(total, a.solo_cents, b.solo_cents)

@@ -40,6 +40,11 @@ pub data Saving { route: Route, seconds: Int }
 
 // Returns a pair's best route and what it saves. A pair that saves no driving is refused.
 pub inline fn best_saving(service: Service, a: Request, b: Request) -> Saving fails Refusal {
+  claim if succeeds {
+    result.seconds == promises.seconds_saved(service, a, b)
+      and promises.blocks_saved(service, a, b) > 0
+  }
+
   best = best_route(service, a, b)
   seconds = seconds_saved(service, a, b, best)
   if seconds <= 0 { fail :saves_nothing(-seconds) }
