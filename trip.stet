@@ -105,8 +105,7 @@ pub fn shared(service: Service, requests: [Request], a: Size, b: Size) -> Trip f
   passenger_b = Passenger.new(service, request_b, best.b)
   (cents_a, cents_b) = fare.divide(service, fare_cents, passenger_a, passenger_b)
 
-  // The itinerary has the route's length and detours. An importer can't prove the claims without
-  // these steps, though `stet prove` here can.
+  // The itinerary has the route's length and detours. The proof is much slower without these steps.
   prove promises.blocks_driven(Trip { ..blank, stops }) == best.blocks by { cases best.order }
   prove promises.detour_of(service, stops, a) == passenger_a.detour
   prove promises.detour_of(service, stops, b) == passenger_b.detour
