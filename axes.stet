@@ -1,6 +1,5 @@
 // The ways in which requests differ, and which of them some requests are best cut apart along.
 
-import arrays
 import ./lanes { Frame }
 import ./request { Request, Service }
 
@@ -23,8 +22,9 @@ pub type Keys { by_axis: [u32; axis_count] }
 
 pub inline fn Keys.new(frame: Frame, request: Request) -> Keys {
   (from, to) = (frame.place(request.pickup), frame.place(request.dropoff))
-  Keys {
-    by_axis: arrays.map(Axis.all, axis => u32(match axis {
+  var by_axis = [u32(0); axis_count]
+  for at, axis in Axis.all {
+    by_axis[at] = u32(match axis {
       :pickup_u => from.u
       :pickup_v => from.v
       :dropoff_u => to.u
@@ -33,8 +33,10 @@ pub inline fn Keys.new(frame: Frame, request: Request) -> Keys {
       :seats => min(request.seats, frame.service.seats)
       :opens => request.earliest - frame.start
       :closes => min(request.latest - frame.start, frame.horizon)
-    })),
+    })
   }
+
+  Keys { by_axis }
 }
 
 pub inline fn Keys.on(self, axis: Axis) -> u32 { @by_axis[Int(axis)] }
@@ -47,15 +49,18 @@ pub data Weights { pickup: F32, length: F32, time: F32, seats: F32 }
 pub type Scales { by_axis: [F32; axis_count] }
 
 pub fn Scales.new(service: Service, weights: Weights) -> Scales {
-  Scales {
-    by_axis: arrays.map(Axis.all, axis => match axis {
+  var by_axis = [F32(0); axis_count]
+  for at, axis in Axis.all {
+    by_axis[at] = match axis {
       :pickup_u | :pickup_v => weights.pickup
       :dropoff_u | :dropoff_v => 1.0
       :length => weights.length
       :seats => weights.seats / F32(service.seats)
       :opens | :closes => weights.time / F32(service.seconds_per_block)
-    }),
+    }
   }
+
+  Scales { by_axis }
 }
 
 const sample_size = 16
@@ -118,5 +123,6 @@ inline fn Sample.spreads(self, scales: Scales) -> [F32; axis_count] {
     }
   }
 
-  arrays.filled_by(at => squares[at] - sums[at] * sums[at] / F32(sample_size))
+  for at in 0..axis_count { squares[at] -= sums[at] * sums[at] / F32(sample_size) }
+  squares
 }
