@@ -35,22 +35,6 @@ fn describe(breach: Breach) -> Text {
   "in {breach.order.name.upper_ascii()}, {breach.rider.name.upper_ascii()} {problem}"
 }
 
-// A route, and the driving time that it saves over two solo rides.
-pub data Saving { route: Route, seconds: Int }
-
-// Returns a pair's best route and what it saves. A pair that saves no driving is refused.
-pub inline fn best_saving(service: Service, a: Request, b: Request) -> Saving fails Refusal {
-  claim if succeeds {
-    result.seconds == promises.seconds_saved(service, a, b)
-      and promises.blocks_saved(service, a, b) > 0
-  }
-
-  best = best_route(service, a, b)
-  seconds = seconds_saved(service, a, b, best)
-  if seconds <= 0 { fail :saves_nothing(-seconds) }
-  Saving { route: best, seconds }
-}
-
 // Returns the shortest route that keeps every limit. Of routes that tie, it's the first in Order.
 pub inline fn best_route(service: Service, a: Request, b: Request) -> Route fails Refusal {
   claim if succeeds {
@@ -109,4 +93,9 @@ pub fn seconds_saved(service: Service, a: Request, b: Request, shared: Route) ->
   }
 
   service.direct_time(a) + service.direct_time(b) - shared.blocks * service.seconds_per_block
+}
+
+// A feasible pair is still refused unless its best route saves some driving.
+pub inline fn refusal_for_saving(seconds: Int) -> Refusal? {
+  if seconds <= 0 { :saves_nothing(-seconds) } else { none }
 }

@@ -255,14 +255,13 @@ pub fn Plan.explain(self, a: Size, b: Size) -> Verdict {
   proof promises.sharing_is_saving(@service, request_a, request_b)
   proof promises.orders_mirror(@service, request_a, request_b)
   proof shares_a_trip(self, a, b)
-  saving = pair.best_saving(@service, request_a, request_b) catch refusal {
-    return :refused(refusal)
-  }
-
+  best = pair.best_route(@service, request_a, request_b) catch refusal { return :refused(refusal) }
+  would_save = pair.seconds_saved(@service, request_a, request_b, best)
+  if pair.refusal_for_saving(would_save) is some(refusal) { return :refused(refusal) }
   if @trip_of[a] != no_trip and @trip_of[a] == @trip_of[b] { return :paired }
 
   proof has_a_rival(self, min(a, b), max(a, b))
-  :outranked(Outranked { would_save: saving.seconds, rival: @best_pair_of(a, b) })
+  :outranked(Outranked { would_save, rival: @best_pair_of(a, b) })
 }
 
 // Returns whichever of two requests' pairs saves more.

@@ -3,7 +3,7 @@
 import ./fare { Cents, Passenger }
 import ./feasible { Pair }
 import ./fleet_promises
-import ./pair { Refusal, Saving }
+import ./pair { Refusal }
 import ./promises
 import ./request { Point, Request, Service }
 import ./route { Order, Ride }
@@ -96,7 +96,10 @@ pub fn shared(service: Service, requests: [Request], a: Size, b: Size) -> Trip f
   claim succeeds == promises.could_share(service, requests[a], requests[b])
 
   (request_a, request_b) = (requests[a], requests[b])
-  Saving { route: best, seconds: seconds_saved } = pair.best_saving(service, request_a, request_b)
+  best = pair.best_route(service, request_a, request_b)
+  seconds_saved = pair.seconds_saved(service, request_a, request_b, best)
+  if pair.refusal_for_saving(seconds_saved) is some(refusal) { fail refusal }
+
   stops = in_order(best.order, stops_of(a, request_a, best.a), stops_of(b, request_b, best.b))
 
   // The route is shorter than the two solo rides, so it never costs more than they do.
