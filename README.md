@@ -81,6 +81,7 @@ the most driving are chosen first, which doesn't always give the greatest total.
 - `plan.trip_for(index)` returns a request's shared trip, or none.
 - `plan.explain(a, b)` says that two requests are `:paired`, or `:outranked` by a trip that saves at least as much,
   or `:refused`. They're refused if they need too many seats, if each order breaks a limit, or if they'd save nothing.
+  A refusal calls the first one that you asked about A.
 - `feasible_pairs(service, requests)` lists every pair whose limits hold, even one that saves nothing, in case you
   want to choose for yourself.
 
